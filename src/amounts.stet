@@ -1,0 +1,35 @@
+// Exact money and areas. Nothing here uses floating point, and nothing overflows silently.
+
+// An amount in the lease's currency, which may be negative.
+pub type Balance = Decimal(2)
+pub type Money = Balance where it >= 0, "can't be negative"
+
+// Four places make the smallest area one square meter.
+pub type Area = Decimal(4)
+pub type Hectares = Area where it >= 0, "can't be negative"
+
+pub data TooLarge {}
+
+TooLarge is Shown {
+  fn text(self) -> Text { "an amount or an area is too large to work with" }
+}
+
+// Whether `rounded` is `exact / divisor` to the nearest whole number, with a half going up.
+pub spec fn is_nearest(rounded: Int, exact: Int, divisor: Int) -> Bool {
+  2 * exact - divisor < 2 * rounded * divisor <= 2 * exact + divisor
+}
+
+// Returns `part / whole` of the amount, to the nearest cent.
+pub fn share(amount: Money, part: Int, whole: Int) -> Money {
+  proved require 0 <= part <= whole and whole > 0
+
+  claim is_nearest(result.units, amount.units * part, whole)
+  claim result <= amount
+  claim if part == 0 { result == 0 }
+  claim if part == whole { result == amount }
+
+  amount.mul_div(part, whole, :half_up) else never
+}
+
+expect share(1.00, 1, 3) == 0.33
+expect share(0.01, 1, 2) == 0.01

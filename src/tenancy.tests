@@ -1,0 +1,25 @@
+import ./samples { day, home_field, lease_of, top_field }
+
+test "land can be taken back on any day of the lease, and on no other" {
+  lease = lease_of([top_field()])
+  Tenancy { ..lease, taken_back_on: day(each("2020-10-01", "2030-09-30")) }.validate()
+  outside = Tenancy { ..lease, taken_back_on: day(each("2020-09-30", "2030-10-01")) }
+  expect outside.validate() fails :taken_back_outside_lease
+}
+
+test "some land has to be surrendered" {
+  expect lease_of([]).validate() fails :nothing_surrendered
+  expect lease_of([home_field()]).validate() fails :nothing_surrendered
+}
+
+test "a field can't be listed twice, however it's typed" {
+  again = Field { ..top_field(), name: " TOP" }
+  expect lease_of([top_field(), again]).validate() fails :in_field(" TOP", :repeated_name)
+}
+
+test "a field has an area, and surrenders no more than that" {
+  empty = Field { name: "Top", hectares: 0 }
+  expect lease_of([empty]).validate() fails :in_field("Top", :no_area)
+  over = Field { ..top_field(), surrendered: 10.0001 }
+  expect lease_of([over]).validate() fails :in_field("Top", :surrenders_too_much)
+}
