@@ -31,5 +31,14 @@ pub fn share(amount: Money, part: Int, whole: Int) -> Money {
   amount.mul_div(part, whole, :half_up) else never
 }
 
+pub fn total(parts: [Money]) -> Money fails TooLarge {
+  claim if succeeds { result == parts.sum() }
+
+  var sum: Money = 0
+  for part in parts { sum = sum.checked_add(part) else fail TooLarge {} }
+  sum
+}
+
+expect total([Balance.units(Int.max_value()), 0.01]) fails TooLarge {}
 expect share(1.00, 1, 3) == 0.33
 expect share(0.01, 1, 2) == 0.01

@@ -1,6 +1,7 @@
 // Shares the rent between the land that's surrendered and the land that's left, by area.
 import json { Json }
-import ./amounts { Money, is_nearest }
+import time { Date }
+import ./amounts { Balance, Money, TooLarge, is_nearest }
 import ./land { Division }
 
 pub data YearlyRent is Json { before: Money, reduction: Money, after: Money }
@@ -16,4 +17,51 @@ pub fn reduced(yearly_rent: Money, farm: Division) -> YearlyRent {
 
   reduction = farm.surrendered_share(yearly_rent)
   YearlyRent { before: yearly_rent, reduction, after: yearly_rent - reduction }
+}
+
+// Rent that was paid for all the land, for a period that includes both of these days.
+pub data Prepayment is Json { first_day: Date, last_day: Date, amount: Money }
+  where first_day <= last_day, "last_day is before first_day"
+
+// Returns the part of the payment that's for `day` and the days after it.
+pub fn Prepayment.unused_from(self, day: Date) -> Money {
+  claim result <= @amount
+  claim if day <= @first_day { result == @amount }
+  claim if day > @last_day { result == 0 }
+
+  days = time.days_between(@first_day, @last_day) + 1
+  days_used = time.days_between(@first_day, day).clamp(0, days)
+  amounts.share(@amount, days - days_used, days)
+}
+
+pub data PrepaidRent is Json {
+  unused: Money,           // Paid for the days since the land was taken back.
+  refunded: Money,         // The part of that for the surrendered land.
+  carried_forward: Money,  // The rest, which still stands as rent for the land that's left.
+}
+
+pub fn prepaid(payments: [Prepayment], taken_back_on: Date, farm: Division) -> PrepaidRent
+    fails TooLarge {
+  claim if succeeds { result.refunded + result.carried_forward == result.unused }
+  claim if succeeds { result.unused <= payments.sum(payment => payment.amount) }
+  claim if succeeds and farm.retained == 0 { result.carried_forward == 0 }
+
+  unused = amounts.total(payments.map(payment => payment.unused_from(taken_back_on)))
+  refunded = farm.surrendered_share(unused)
+  PrepaidRent { unused, refunded, carried_forward: unused - refunded }
+}
+
+// Shares a refund among the fields by their surrendered areas. Rounding each field's share by
+// itself could pay out more than the refund.
+pub fn refund_by_field(refund: Money, fields: [Division]) -> List<Money> {
+  require fields.any(field => field.surrendered > 0)
+
+  claim result.size == fields.size and result.sum() == refund
+  claim every i, field in fields {
+    if field.surrendered == 0 { result[i] == 0 }
+  }
+
+  shares = Balance(refund).split_by_weights(fields.map(field => field.surrendered.units))
+    else panic("some land is surrendered")
+  shares.map(share => Money(share))
 }

@@ -1,5 +1,7 @@
 // Starting points for the tests of every module.
 import time { Date }
+import ./amounts { Money }
+import ./rent { Prepayment }
 import ./tenancy { Field, Tenancy }
 
 pub fn day(text: Str) -> Date { Date.read(text) else panic("a test's date is valid") }
@@ -18,4 +20,8 @@ pub fn lease_of(fields: [Field]) -> Tenancy {
     yearly_rent: 8000,
     fields: copy fields,
   }
+}
+
+pub fn paid(first_day: Str, last_day: Str, amount: Money) -> Prepayment {
+  Prepayment { first_day: day(first_day), last_day: day(last_day), amount }
 }

@@ -1,19 +1,20 @@
 // The library's entry point: `settle` turns a Tenancy into a Settlement.
 import json { Json }
 import time { Date }
-import ./amounts { TooLarge }
+import ./amounts { Money, TooLarge }
 import ./land { Division }
-import ./rent { YearlyRent }
+import ./rent { PrepaidRent, YearlyRent }
 import ./tenancy { Field, Problem, Tenancy }
 
 pub data Settlement is Json {
   taken_back_on: Date,
   fields: List<FieldSettlement>,  // One for each of the tenancy's fields, in the same order.
   hectares: Division,
+  prepaid_rent: PrepaidRent,
   yearly_rent: YearlyRent,
 }
 
-pub data FieldSettlement is Json { name: Text, hectares: Division }
+pub data FieldSettlement is Json { name: Text, hectares: Division, rent_refund: Money }
 
 pub fn settle(lease: Tenancy) -> Settlement fails Problem | TooLarge {
   // No land appears or vanishes, in any field or over the farm.
@@ -31,18 +32,33 @@ pub fn settle(lease: Tenancy) -> Settlement fails Problem | TooLarge {
         == lease.fields.sum(field => field.hectares)
   }
 
+  // The tenant never gets back more rent than was prepaid, and pays none if no land is left.
+  claim if succeeds {
+    result.fields.sum(field => field.rent_refund) <= lease.prepaid_rent.sum(paid => paid.amount)
+  }
+
+  claim if succeeds and result.hectares.retained == 0 { result.yearly_rent.after == 0 }
+
   lease.validate()
   divisions = lease.fields.map(divide)
   farm = land.combined(divisions)
+  prepaid_rent = rent.prepaid(lease.prepaid_rent, lease.taken_back_on, farm)
+  refunds = rent.refund_by_field(prepaid_rent.refunded, divisions)
+
+  var fields = List<FieldSettlement>()
+  for i, field in lease.fields { fields.push(settle_field(field, refunds[i])) }
+
   Settlement {
     taken_back_on: lease.taken_back_on,
-    fields: lease.fields.map(field => FieldSettlement {
-      name: field.name,
-      hectares: divide(field),
-    }),
+    fields,
     hectares: farm,
+    prepaid_rent,
     yearly_rent: rent.reduced(lease.yearly_rent, farm),
   }
+}
+
+fn settle_field(field: Field, rent_refund: Money) -> FieldSettlement {
+  FieldSettlement { name: field.name, hectares: divide(field), rent_refund }
 }
 
 fn divide(field: Field) -> Division {

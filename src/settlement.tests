@@ -1,5 +1,5 @@
 import ./amounts { Area }
-import ./samples { home_field, lease_of, top_field }
+import ./samples { home_field, lease_of, paid, top_field }
 
 test "the rent falls with the area" {
   settled = settle(lease_of([top_field(), Field { ..home_field(), surrendered: 3.3333 }]))
@@ -15,4 +15,21 @@ test "no rent is left when all the land goes" {
 test "areas that are too large to add up are refused" {
   vast = Field { name: "Vast", hectares: Area.units(Int.max_value()) }
   expect settle(lease_of([top_field(), vast])) fails TooLarge {}
+}
+
+test "unused rent is refunded for the surrendered land, and carried forward for the rest" {
+  var lease = lease_of([home_field(), top_field()])
+  lease.prepaid_rent = [
+    paid("2025-10-01", "2026-09-30", 7300),
+    paid("2026-10-01", "2026-12-31", 2000),
+  ]
+  settled = settle(lease)
+  expect settled.prepaid_rent == PrepaidRent { unused: 5660, refunded: 1415, carried_forward: 4245 }
+  expect settled.fields.map(field => field.rent_refund) == [0, 1415]
+}
+
+test "a refund that doesn't divide evenly loses no cent and gains none" {
+  var lease = lease_of(["A", "B", "C"].map(name => Field { ..top_field(), name }))
+  lease.prepaid_rent = [paid("2026-04-01", "2026-09-30", 200)]
+  expect settle(lease).fields.map(field => field.rent_refund) == [66.67, 66.67, 66.66]
 }

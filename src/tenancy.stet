@@ -3,6 +3,7 @@ import json { Json }
 import time { Date }
 import unicode
 import ./amounts { Hectares, Money }
+import ./rent { Prepayment }
 
 pub type Name = Text where not it.is_blank(), "can't be blank"
 
@@ -11,6 +12,7 @@ pub data Tenancy is Json {
   last_day: Date,       // The day on which the lease would have ended.
   taken_back_on: Date,  // The first day on which the owner has the surrendered land.
   yearly_rent: Money,
+  prepaid_rent: List<Prepayment> = [],
   fields: List<Field>,
 }
 
@@ -19,6 +21,7 @@ pub data Field is Json { name: Name, hectares: Hectares, surrendered: Hectares =
 // Why a tenancy can't be settled as it's written.
 pub type Problem =
   | taken_back_outside_lease
+  | prepaid_outside_lease
   | nothing_surrendered
   | in_field(name: Text, FieldProblem)
 
@@ -28,6 +31,7 @@ Problem is Shown {
   fn text(self) -> Text {
     match self {
       :taken_back_outside_lease => "taken_back_on must be from first_day to last_day"
+      :prepaid_outside_lease => "rent is prepaid for days that are outside the lease"
       :nothing_surrendered => "no land is surrendered, so there's nothing to settle"
       :in_field(name, problem) => "field {json.quote(name)}: {problem}"
     }
@@ -50,6 +54,9 @@ pub fn Tenancy.validate(self) fails Problem {
   claim if succeeds { @fields.any(field => field.surrendered > 0) }
 
   if not (@first_day <= @taken_back_on <= @last_day) { fail :taken_back_outside_lease }
+  if @prepaid_rent.any(paid => paid.first_day < @first_day or paid.last_day > @last_day) {
+    fail :prepaid_outside_lease
+  }
 
   // A field that's listed twice would be paid for twice.
   var names = Set<Text>()

@@ -1,4 +1,4 @@
-import ./samples { day, home_field, lease_of, top_field }
+import ./samples { day, home_field, lease_of, paid, top_field }
 
 test "land can be taken back on any day of the lease, and on no other" {
   lease = lease_of([top_field()])
@@ -22,4 +22,14 @@ test "a field has an area, and surrenders no more than that" {
   expect lease_of([empty]).validate() fails :in_field("Top", :no_area)
   over = Field { ..top_field(), surrendered: 10.0001 }
   expect lease_of([over]).validate() fails :in_field("Top", :surrenders_too_much)
+}
+
+test "rent can only be prepaid for days of the lease" {
+  var lease = lease_of([top_field()])
+  lease.prepaid_rent = [paid("2020-10-01", "2030-09-30", 1)]
+  lease.validate()
+  lease.prepaid_rent = [
+    each(paid("2020-09-30", "2026-09-30", 1), paid("2026-01-01", "2030-10-01", 1)),
+  ]
+  expect lease.validate() fails :prepaid_outside_lease
 }
