@@ -31,6 +31,15 @@ pub fn share(amount: Money, part: Int, whole: Int) -> Money {
   amount.mul_div(part, whole, :half_up) else never
 }
 
+// Returns what a rate comes to over an area, to the nearest cent.
+pub fn for_area(per_hectare: Money, area: Hectares) -> Money fails TooLarge {
+  claim if succeeds {
+    is_nearest(result.units, per_hectare.units * area.units, 10_000)
+  }
+
+  per_hectare.mul(area, :half_up) else fail TooLarge {}
+}
+
 pub fn total(parts: [Money]) -> Money fails TooLarge {
   claim if succeeds { result == parts.sum() }
 

@@ -1,6 +1,7 @@
 // Starting points for the tests of every module.
 import time { Date }
 import ./amounts { Money }
+import ./crops { Harvest, StandingCrop }
 import ./rent { Prepayment }
 import ./tenancy { Field, Tenancy }
 
@@ -24,4 +25,17 @@ pub fn lease_of(fields: [Field]) -> Tenancy {
 
 pub fn paid(first_day: Str, last_day: Str, amount: Money) -> Prepayment {
   Prepayment { first_day: day(first_day), last_day: day(last_day), amount }
+}
+
+pub fn harvest(crop: Str, date: Str) -> Harvest { Harvest { crop, date: day(date) } }
+
+// A crop that's worth 1,200 a hectare.
+pub fn standing(crop: Str) -> StandingCrop {
+  StandingCrop {
+    crop,
+    harvest_due: day("2026-08-15"),
+    tonnes_per_hectare: 8,
+    price_per_tonne: 200,
+    costs_to_come_per_hectare: 400,
+  }
 }

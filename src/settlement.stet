@@ -2,6 +2,7 @@
 import json { Json }
 import time { Date }
 import ./amounts { Money, TooLarge }
+import ./crops { CropItem }
 import ./land { Division }
 import ./rent { PrepaidRent, YearlyRent }
 import ./tenancy { Field, Problem, Tenancy }
@@ -14,7 +15,12 @@ pub data Settlement is Json {
   yearly_rent: YearlyRent,
 }
 
-pub data FieldSettlement is Json { name: Text, hectares: Division, rent_refund: Money }
+pub data FieldSettlement is Json {
+  name: Text,
+  hectares: Division,
+  rent_refund: Money,
+  standing_crop: CropItem?,
+}
 
 pub fn settle(lease: Tenancy) -> Settlement fails Problem | TooLarge {
   // No land appears or vanishes, in any field or over the farm.
@@ -57,8 +63,9 @@ pub fn settle(lease: Tenancy) -> Settlement fails Problem | TooLarge {
   }
 }
 
-fn settle_field(field: Field, rent_refund: Money) -> FieldSettlement {
-  FieldSettlement { name: field.name, hectares: divide(field), rent_refund }
+fn settle_field(field: Field, rent_refund: Money) -> FieldSettlement fails TooLarge {
+  standing_crop = field.standing_crop.map(crop => crop.valued(field.surrendered))
+  FieldSettlement { name: field.name, hectares: divide(field), rent_refund, standing_crop }
 }
 
 fn divide(field: Field) -> Division {

@@ -1,5 +1,5 @@
 import ./amounts { Area }
-import ./samples { home_field, lease_of, paid, top_field }
+import ./samples { home_field, lease_of, paid, standing, top_field }
 
 test "the rent falls with the area" {
   settled = settle(lease_of([top_field(), Field { ..home_field(), surrendered: 3.3333 }]))
@@ -32,4 +32,10 @@ test "a refund that doesn't divide evenly loses no cent and gains none" {
   var lease = lease_of(["A", "B", "C"].map(name => Field { ..top_field(), name }))
   lease.prepaid_rent = [paid("2026-04-01", "2026-09-30", 200)]
   expect settle(lease).fields.map(field => field.rent_refund) == [66.67, 66.67, 66.66]
+}
+
+test "only the surrendered part of a standing crop is paid for" {
+  field = Field { ..home_field(), surrendered: 5, standing_crop: standing("wheat") }
+  settled = settle(lease_of([field, top_field()]))
+  expect settled.fields.map(each_field => each_field.standing_crop?.value) == [6000, none]
 }

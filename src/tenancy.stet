@@ -1,11 +1,10 @@
 // What the leasing agent supplies, and the checks that it makes sense as a whole.
 import json { Json }
 import time { Date }
-import unicode
 import ./amounts { Hectares, Money }
+import ./crops { Harvest, StandingCrop }
+import ./names { Name }
 import ./rent { Prepayment }
-
-pub type Name = Text where not it.is_blank(), "can't be blank"
 
 pub data Tenancy is Json {
   first_day: Date,
@@ -16,7 +15,14 @@ pub data Tenancy is Json {
   fields: List<Field>,
 }
 
-pub data Field is Json { name: Name, hectares: Hectares, surrendered: Hectares = 0 }
+// Its crops are taken to cover it evenly.
+pub data Field is Json {
+  name: Name,
+  hectares: Hectares,
+  surrendered: Hectares = 0,
+  harvests: List<Harvest> = [],  // In any order.
+  standing_crop: StandingCrop? = none,
+}
 
 // Why a tenancy can't be settled as it's written.
 pub type Problem =
@@ -25,7 +31,12 @@ pub type Problem =
   | nothing_surrendered
   | in_field(name: Text, FieldProblem)
 
-pub type FieldProblem = repeated_name | no_area | surrenders_too_much
+pub type FieldProblem =
+  | repeated_name
+  | no_area
+  | surrenders_too_much
+  | late_harvest(Date)
+  | crop_overdue(Date)
 
 Problem is Shown {
   fn text(self) -> Text {
@@ -44,6 +55,8 @@ FieldProblem is Shown {
       :repeated_name => "another field has the same name"
       :no_area => "it has no area"
       :surrenders_too_much => "more is surrendered than the field's area"
+      :late_harvest(date) => "the harvest of {date} is after taken_back_on"
+      :crop_overdue(date) => "the standing crop is due on {date}, which is before taken_back_on"
     }
   }
 }
@@ -59,9 +72,9 @@ pub fn Tenancy.validate(self) fails Problem {
   }
 
   // A field that's listed twice would be paid for twice.
-  var names = Set<Text>()
+  var seen = Set<Text>()
   for field in @fields {
-    if not names.add(unicode.name_key(field.name)) { fail :in_field(field.name, :repeated_name) }
+    if not seen.add(names.key(field.name)) { fail :in_field(field.name, :repeated_name) }
     if @problem_in(field) is some(problem) { fail :in_field(field.name, problem) }
   }
 
@@ -75,5 +88,13 @@ fn Tenancy.problem_in(self, field: Field) -> FieldProblem? {
 
   if field.hectares == 0 { return :no_area }
   if field.surrendered > field.hectares { return :surrenders_too_much }
+  if field.harvests.first_where(harvest => harvest.date > @taken_back_on) is some(harvest) {
+    return :late_harvest(harvest.date)
+  }
+
+  if field.standing_crop is some(crop) and crop.harvest_due < @taken_back_on {
+    return :crop_overdue(crop.harvest_due)
+  }
+
   none
 }

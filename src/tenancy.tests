@@ -1,4 +1,4 @@
-import ./samples { day, home_field, lease_of, paid, top_field }
+import ./samples { day, harvest, home_field, lease_of, paid, standing, top_field }
 
 test "land can be taken back on any day of the lease, and on no other" {
   lease = lease_of([top_field()])
@@ -32,4 +32,20 @@ test "rent can only be prepaid for days of the lease" {
     each(paid("2020-09-30", "2026-09-30", 1), paid("2026-01-01", "2030-10-01", 1)),
   ]
   expect lease.validate() fails :prepaid_outside_lease
+}
+
+test "a harvest is on or before the day that land is taken back" {
+  var field = top_field()
+  field.harvests = [harvest("kale", "2026-04-01")]
+  lease_of([field]).validate()
+  field.harvests.push(harvest("kale", "2026-04-02"))
+  expect lease_of([field]).validate() fails :in_field("Top", :late_harvest(_))
+}
+
+test "a standing crop is due on or after the day that land is taken back" {
+  var field = top_field()
+  field.standing_crop = StandingCrop { ..standing("kale"), harvest_due: day("2026-04-01") }
+  lease_of([field]).validate()
+  field.standing_crop = StandingCrop { ..standing("kale"), harvest_due: day("2026-03-31") }
+  expect lease_of([field]).validate() fails :in_field("Top", :crop_overdue(_))
 }

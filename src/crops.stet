@@ -1,0 +1,35 @@
+// A field's cropping history, and the value of the crop that's still growing in it.
+import json { Json }
+import time { Date }
+import ./amounts { Hectares, Money, TooLarge, is_nearest }
+import ./names { Name }
+
+// Each cut of a crop such as grass is a harvest of its own.
+pub data Harvest is Json { crop: Name, date: Date }
+
+pub type Weight = Decimal(3)
+pub type Tonnes = Weight where it >= 0, "can't be negative"
+
+pub data StandingCrop is Json {
+  crop: Name,
+  harvest_due: Date,
+  tonnes_per_hectare: Tonnes,
+  price_per_tonne: Money,
+  costs_to_come_per_hectare: Money,  // What the tenant is spared, such as spraying and combining.
+}
+
+pub data CropItem is Json { crop: Text, per_hectare: Money, value: Money }
+
+// The tenant gets what the crop would have sold for, less the costs still to come. A crop that
+// isn't worth finishing earns nothing, and costs the tenant nothing.
+pub fn StandingCrop.valued(self, surrendered: Hectares) -> CropItem fails TooLarge {
+  claim if succeeds {
+    is_nearest(result.value.units, result.per_hectare.units * surrendered.units, 10_000)
+  }
+
+  claim if succeeds and surrendered == 0 { result.value == 0 }
+
+  sale = @price_per_tonne.mul(@tonnes_per_hectare, :half_up) else fail TooLarge {}
+  per_hectare: Money = max(sale - @costs_to_come_per_hectare, 0)
+  CropItem { crop: @crop, per_hectare, value: amounts.for_area(per_hectare, surrendered) }
+}
