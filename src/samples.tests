@@ -4,6 +4,7 @@ import ./amounts { Money }
 import ./crops { Harvest, StandingCrop }
 import ./rent { Prepayment }
 import ./tenancy { Field, Tenancy }
+import ./treatments { BenefitTable, Step, Treatment }
 
 pub fn day(text: Str) -> Date { Date.read(text) else panic("a test's date is valid") }
 
@@ -19,6 +20,7 @@ pub fn lease_of(fields: [Field]) -> Tenancy {
     last_day: day("2030-09-30"),
     taken_back_on: day("2026-04-01"),
     yearly_rent: 8000,
+    tables: Map.of_pairs([("lime", halving(:harvest))]),
     fields: copy fields,
   }
 }
@@ -38,4 +40,12 @@ pub fn standing(crop: Str) -> StandingCrop {
     price_per_tonne: 200,
     costs_to_come_per_hectare: 400,
   }
+}
+
+pub fn halving(used_up_by: Step) -> BenefitTable {
+  BenefitTable { needs_consent: false, used_up_by, percent_left: [100, 50, 25] }
+}
+
+pub fn treatment(kind: Str, applied_on: Str, cost: Money) -> Treatment {
+  Treatment { kind, applied_on: day(applied_on), cost }
 }

@@ -6,6 +6,7 @@ import ./crops { CropItem }
 import ./land { Division }
 import ./rent { PrepaidRent, YearlyRent }
 import ./tenancy { Field, Problem, Tenancy }
+import ./treatments { History, Treatment, TreatmentItem }
 
 pub data Settlement is Json {
   taken_back_on: Date,
@@ -20,6 +21,7 @@ pub data FieldSettlement is Json {
   hectares: Division,
   rent_refund: Money,
   standing_crop: CropItem?,
+  treatments: List<TreatmentItem>,  // In the order that they were given.
 }
 
 pub fn settle(lease: Tenancy) -> Settlement fails Problem | TooLarge {
@@ -52,7 +54,7 @@ pub fn settle(lease: Tenancy) -> Settlement fails Problem | TooLarge {
   refunds = rent.refund_by_field(prepaid_rent.refunded, divisions)
 
   var fields = List<FieldSettlement>()
-  for i, field in lease.fields { fields.push(settle_field(field, refunds[i])) }
+  for i, field in lease.fields { fields.push(settle_field(lease, field, refunds[i])) }
 
   Settlement {
     taken_back_on: lease.taken_back_on,
@@ -63,9 +65,26 @@ pub fn settle(lease: Tenancy) -> Settlement fails Problem | TooLarge {
   }
 }
 
-fn settle_field(field: Field, rent_refund: Money) -> FieldSettlement fails TooLarge {
-  standing_crop = field.standing_crop.map(crop => crop.valued(field.surrendered))
-  FieldSettlement { name: field.name, hectares: divide(field), rent_refund, standing_crop }
+fn settle_field(lease: Tenancy, field: Field, rent_refund: Money) -> FieldSettlement
+    fails TooLarge {
+  FieldSettlement {
+    name: field.name,
+    hectares: divide(field),
+    rent_refund,
+    standing_crop: field.standing_crop.map(crop => crop.valued(field.surrendered)),
+    treatments: field.treatments.map(treatment => value_treatment(lease, field, treatment)),
+  }
+}
+
+fn value_treatment(lease: Tenancy, field: Field, treatment: Treatment) -> TreatmentItem {
+  table = lease.tables.get(treatment.kind) else panic("the treatments were validated")
+  history = History {
+    harvests: field.harvests,
+    has_standing_crop: field.standing_crop is not none,
+    taken_back_on: lease.taken_back_on,
+  }
+
+  treatment.valued(table, history, divide(field))
 }
 
 fn divide(field: Field) -> Division {

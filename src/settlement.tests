@@ -1,5 +1,5 @@
 import ./amounts { Area }
-import ./samples { home_field, lease_of, paid, standing, top_field }
+import ./samples { harvest, home_field, lease_of, paid, standing, top_field, treatment }
 
 test "the rent falls with the area" {
   settled = settle(lease_of([top_field(), Field { ..home_field(), surrendered: 3.3333 }]))
@@ -38,4 +38,11 @@ test "only the surrendered part of a standing crop is paid for" {
   field = Field { ..home_field(), surrendered: 5, standing_crop: standing("wheat") }
   settled = settle(lease_of([field, top_field()]))
   expect settled.fields.map(each_field => each_field.standing_crop?.value) == [6000, none]
+}
+
+test "a treatment is used up by its own field's harvests" {
+  lime = treatment("lime", "2024-09-01", 900)
+  top = Field { ..top_field(), treatments: [lime], harvests: [harvest("oats", "2025-08-01")] }
+  home = Field { ..home_field(), surrendered: 10, treatments: [lime] }
+  expect settle(lease_of([top, home])).fields.map(field => field.treatments[0].value) == [450, 300]
 }

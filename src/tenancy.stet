@@ -5,6 +5,7 @@ import ./amounts { Hectares, Money }
 import ./crops { Harvest, StandingCrop }
 import ./names { Name }
 import ./rent { Prepayment }
+import ./treatments { BenefitTable, Treatment }
 
 pub data Tenancy is Json {
   first_day: Date,
@@ -12,16 +13,18 @@ pub data Tenancy is Json {
   taken_back_on: Date,  // The first day on which the owner has the surrendered land.
   yearly_rent: Money,
   prepaid_rent: List<Prepayment> = [],
+  tables: Map<Text, BenefitTable> = Map(),  // By the kind of treatment.
   fields: List<Field>,
 }
 
-// Its crops are taken to cover it evenly.
+// Its crops and treatments are taken to cover it evenly.
 pub data Field is Json {
   name: Name,
   hectares: Hectares,
   surrendered: Hectares = 0,
   harvests: List<Harvest> = [],  // In any order.
   standing_crop: StandingCrop? = none,
+  treatments: List<Treatment> = [],
 }
 
 // Why a tenancy can't be settled as it's written.
@@ -37,6 +40,8 @@ pub type FieldProblem =
   | surrenders_too_much
   | late_harvest(Date)
   | crop_overdue(Date)
+  | late_treatment(Date)
+  | no_table(kind: Text)
 
 Problem is Shown {
   fn text(self) -> Text {
@@ -57,6 +62,8 @@ FieldProblem is Shown {
       :surrenders_too_much => "more is surrendered than the field's area"
       :late_harvest(date) => "the harvest of {date} is after taken_back_on"
       :crop_overdue(date) => "the standing crop is due on {date}, which is before taken_back_on"
+      :late_treatment(date) => "the treatment of {date} is after taken_back_on"
+      :no_table(kind) => "there's no table for {json.quote(kind)}"
     }
   }
 }
@@ -94,6 +101,11 @@ fn Tenancy.problem_in(self, field: Field) -> FieldProblem? {
 
   if field.standing_crop is some(crop) and crop.harvest_due < @taken_back_on {
     return :crop_overdue(crop.harvest_due)
+  }
+
+  for treatment in field.treatments {
+    if treatment.applied_on > @taken_back_on { return :late_treatment(treatment.applied_on) }
+    if not @tables.has(treatment.kind) { return :no_table(treatment.kind) }
   }
 
   none

@@ -1,4 +1,4 @@
-import ./samples { day, harvest, home_field, lease_of, paid, standing, top_field }
+import ./samples { day, harvest, home_field, lease_of, paid, standing, top_field, treatment }
 
 test "land can be taken back on any day of the lease, and on no other" {
   lease = lease_of([top_field()])
@@ -48,4 +48,14 @@ test "a standing crop is due on or after the day that land is taken back" {
   lease_of([field]).validate()
   field.standing_crop = StandingCrop { ..standing("kale"), harvest_due: day("2026-03-31") }
   expect lease_of([field]).validate() fails :in_field("Top", :crop_overdue(_))
+}
+
+test "a treatment has a table, and is on or before the day that land is taken back" {
+  var field = top_field()
+  field.treatments = [treatment("lime", "2026-04-01", 1)]
+  lease_of([field]).validate()
+  field.treatments = [treatment("lime", "2026-04-02", 1)]
+  expect lease_of([field]).validate() fails :in_field("Top", :late_treatment(_))
+  field.treatments = [treatment("marl", "2026-04-01", 1)]
+  expect lease_of([field]).validate() fails :in_field("Top", :no_table("marl"))
 }

@@ -1,0 +1,102 @@
+// Values the unused benefit of lime, fertilizer, drainage and the like, by the agreed tables.
+import json { Json }
+import time { Date }
+import ./amounts { Money }
+import ./crops { Harvest }
+import ./land { Division }
+import ./names { Name }
+
+pub type Percentage = Decimal(2)
+pub type Percent = Percentage where 0 <= it <= 100, "must be from 0 to 100"
+
+const all_of_it: Percent = 100
+
+// What moves a treatment one step along its table.
+pub type Step = harvest | harvest_or_standing_crop | year
+
+pub data BenefitTable is Json {
+  needs_consent: Bool,  // It has no default, so that leaving it out can't waive the owner's say.
+  used_up_by: Step,
+  // After no steps, one step and so on. Past its end, nothing is left.
+  percent_left: List<Percent>,
+}
+  where not percent_left.is_empty(), "percent_left can't be empty",
+    every i in 1..percent_left.size { percent_left[i] <= percent_left[i - 1] },
+    "percent_left can't rise"
+
+pub data Consent is Json { given_on: Date, reference: Name }
+
+pub data Treatment is Json {
+  kind: Name,  // The name of its table.
+  applied_on: Date,
+  cost: Money,  // For the whole field.
+  consent: Consent? = none,
+}
+
+// What had happened in a field by the day that it was taken back.
+pub data History { harvests: [Harvest], has_standing_crop: Bool, taken_back_on: Date }
+
+pub data TreatmentItem is Json {
+  kind: Text,
+  applied_on: Date,
+  surrendered_cost: Money,  // The part of the cost that was spent on the surrendered land.
+  used_up_by: Step,
+  steps: Size,
+  percent_left: Percent,
+  lacks_consent: Bool,
+  value: Money,
+}
+
+pub fn BenefitTable.left_after(self, steps: Size) -> Percent {
+  if steps < @percent_left.size { @percent_left[steps] } else { 0 }
+}
+
+// Something that's spread on the day of a harvest goes on the stubble, so that harvest took none.
+fn History.steps_since(self, applied_on: Date, step: Step) -> Size {
+  require applied_on <= @taken_back_on
+
+  harvests = @harvests.count(harvest => harvest.date > applied_on)
+  match step {
+    :harvest => harvests
+    :harvest_or_standing_crop => if @has_standing_crop { harvests + 1 } else { harvests }
+    :year => applied_on.months_until(@taken_back_on) / 12
+  }
+}
+
+pub fn Treatment.valued(
+  self,
+  table: BenefitTable,
+  history: History,
+  field: Division,
+) -> TreatmentItem {
+  require @applied_on <= history.taken_back_on
+
+  claim result.value <= @cost
+  claim if table.needs_consent and @consent is none { result.value == 0 }
+  claim if field.surrendered == 0 { result.value == 0 }
+
+  // Otherwise it earns the table's percentage of what was spent on the surrendered land.
+  claim if not table.needs_consent or @consent is not none {
+    amounts.is_nearest(
+      result.value.units,
+      result.surrendered_cost.units * result.percent_left.units,
+      10_000,
+    )
+  }
+
+  surrendered_cost = field.surrendered_share(@cost)
+  steps = history.steps_since(@applied_on, table.used_up_by)
+  percent_left = table.left_after(steps)
+  lacks_consent = table.needs_consent and @consent is none
+  unused = amounts.share(surrendered_cost, percent_left.units, all_of_it.units)
+  TreatmentItem {
+    kind: @kind,
+    applied_on: @applied_on,
+    surrendered_cost,
+    used_up_by: table.used_up_by,
+    steps,
+    percent_left,
+    lacks_consent,
+    value: if lacks_consent { 0 } else { unused },
+  }
+}
