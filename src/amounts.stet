@@ -19,11 +19,18 @@ pub spec fn is_nearest(rounded: Int, exact: Int, divisor: Int) -> Bool {
   2 * exact - divisor < 2 * rounded * divisor <= 2 * exact + divisor
 }
 
+pub spec fn nearest(exact: Int, divisor: Int) -> Int {
+  claim if exact >= 0 and divisor > 0 { is_nearest(result, exact, divisor) }
+
+  if divisor > 0 { (2 * exact + divisor) / (2 * divisor) } else { 0 }
+}
+
 // Returns `part / whole` of the amount, to the nearest cent.
 pub fn share(amount: Money, part: Int, whole: Int) -> Money {
   proved require 0 <= part <= whole and whole > 0
 
   claim is_nearest(result.units, amount.units * part, whole)
+  claim result.units == nearest(amount.units * part, whole)
   claim result <= amount
   claim if part == 0 { result == 0 }
   claim if part == whole { result == amount }

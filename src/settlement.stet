@@ -40,6 +40,26 @@ pub fn settle(lease: Tenancy) -> Settlement fails Problem | TooLarge {
         == lease.fields.sum(field => field.hectares)
   }
 
+  // No treatment earns more than it cost, and none earns anything without a consent that it needed.
+  claim if succeeds {
+    every i, field in lease.fields {
+      result.fields[i].treatments.size == field.treatments.size
+        and every j, treatment in field.treatments {
+          result.fields[i].treatments[j].value <= treatment.cost
+            and (is_permitted(lease, treatment) or result.fields[i].treatments[j].value == 0)
+        }
+    }
+  }
+
+  // Each earns just what its table gives, for its own field's history and area.
+  claim if succeeds {
+    every i, field in lease.fields {
+      every j, treatment in field.treatments {
+        result.fields[i].treatments[j].value.units == cents_due(lease, field, treatment)
+      }
+    }
+  }
+
   // The tenant never gets back more rent than was prepaid, and pays none if no land is left.
   claim if succeeds {
     result.fields.sum(field => field.rent_refund) <= lease.prepaid_rent.sum(paid => paid.amount)
@@ -65,6 +85,22 @@ pub fn settle(lease: Tenancy) -> Settlement fails Problem | TooLarge {
   }
 }
 
+pub spec fn is_permitted(lease: Tenancy, treatment: Treatment) -> Bool {
+  lease.tables.get(treatment.kind) is some(table)
+    and (not table.needs_consent or treatment.consent is not none)
+}
+
+pub spec fn cents_due(lease: Tenancy, field: Field, treatment: Treatment) -> Int {
+  table = lease.tables.get(treatment.kind) else return 0
+  history = History {
+    harvests: field.harvests,
+    has_standing_crop: field.standing_crop is not none,
+    taken_back_on: lease.taken_back_on,
+  }
+
+  treatment.cents_due(table, history, field.surrendered, field.hectares)
+}
+
 fn settle_field(lease: Tenancy, field: Field, rent_refund: Money) -> FieldSettlement
     fails TooLarge {
   FieldSettlement {
@@ -77,6 +113,8 @@ fn settle_field(lease: Tenancy, field: Field, rent_refund: Money) -> FieldSettle
 }
 
 fn value_treatment(lease: Tenancy, field: Field, treatment: Treatment) -> TreatmentItem {
+  claim result.value.units == cents_due(lease, field, treatment)
+
   table = lease.tables.get(treatment.kind) else panic("the treatments were validated")
   history = History {
     harvests: field.harvests,
@@ -89,4 +127,24 @@ fn value_treatment(lease: Tenancy, field: Field, treatment: Treatment) -> Treatm
 
 fn divide(field: Field) -> Division {
   Division.of(field.hectares, field.surrendered) else panic("the areas were validated")
+}
+
+// If two tenancies differ in a field only by one more harvest, no treatment there is worth more.
+pub proof fn another_harvest_raises_no_value(
+  before: Tenancy,
+  after: Tenancy,
+  i: Int,
+  added_at: Int,
+) {
+  require identical(after, Tenancy { ..before, fields: after.fields })
+  require 0 <= i < before.fields.size and i < after.fields.size
+  require after.fields[i] == Field { ..before.fields[i], harvests: after.fields[i].harvests }
+  require 0 <= added_at < after.fields[i].harvests.size
+  require after.fields[i].harvests.without(added_at) == before.fields[i].harvests
+
+  claim if settle(before) returns first and settle(after) returns second {
+    every j in 0..before.fields[i].treatments.size {
+      second.fields[i].treatments[j].value <= first.fields[i].treatments[j].value
+    }
+  }
 }

@@ -1,7 +1,7 @@
 // Values the unused benefit of lime, fertilizer, drainage and the like, by the agreed tables.
 import json { Json }
 import time { Date }
-import ./amounts { Money }
+import ./amounts { Hectares, Money, nearest }
 import ./crops { Harvest }
 import ./land { Division }
 import ./names { Name }
@@ -63,6 +63,27 @@ fn History.steps_since(self, applied_on: Date, step: Step) -> Size {
   }
 }
 
+// The rule for a treatment's value, as the claims state it.
+pub spec fn Treatment.cents_due(
+  self,
+  table: BenefitTable,
+  history: History,
+  surrendered: Hectares,
+  original: Hectares,
+) -> Int {
+  if table.needs_consent and @consent is none { return 0 }
+
+  later_harvests = history.harvests.count(harvest => @applied_on < harvest.date)
+  steps = match table.used_up_by {
+    :harvest => later_harvests
+    :harvest_or_standing_crop => later_harvests + if history.has_standing_crop { 1 } else { 0 }
+    :year => @applied_on.months_until(history.taken_back_on) / 12
+  }
+
+  percent = table.percent_left.get(steps) else return 0
+  nearest(nearest(@cost.units * surrendered.units, original.units) * percent.units, 10_000)
+}
+
 pub fn Treatment.valued(
   self,
   table: BenefitTable,
@@ -75,14 +96,7 @@ pub fn Treatment.valued(
   claim if table.needs_consent and @consent is none { result.value == 0 }
   claim if field.surrendered == 0 { result.value == 0 }
 
-  // Otherwise it earns the table's percentage of what was spent on the surrendered land.
-  claim if not table.needs_consent or @consent is not none {
-    amounts.is_nearest(
-      result.value.units,
-      result.surrendered_cost.units * result.percent_left.units,
-      10_000,
-    )
-  }
+  claim result.value.units == @cents_due(table, history, field.surrendered, field.original)
 
   surrendered_cost = field.surrendered_share(@cost)
   steps = history.steps_since(@applied_on, table.used_up_by)
