@@ -3,6 +3,7 @@ import time { Date }
 import ./amounts { Money }
 import ./crops { Harvest, StandingCrop }
 import ./rent { Prepayment }
+import ./rotation { Promise, Rule }
 import ./tenancy { Field, Tenancy }
 import ./treatments { BenefitTable, Step, Treatment }
 
@@ -48,4 +49,8 @@ pub fn halving(used_up_by: Step) -> BenefitTable {
 
 pub fn treatment(kind: Str, applied_on: Str, cost: Money) -> Treatment {
   Treatment { kind, applied_on: day(applied_on), cost }
+}
+
+pub fn promise(rule: Rule) -> Promise {
+  Promise { name: "Cereals", crops: ["wheat", "barley"], rule, deduction_per_hectare: 80 }
 }

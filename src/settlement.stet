@@ -2,9 +2,10 @@
 import json { Json }
 import time { Date }
 import ./amounts { Money, TooLarge }
-import ./crops { CropItem }
+import ./crops { CropItem, Harvest }
 import ./land { Division }
 import ./rent { PrepaidRent, YearlyRent }
+import ./rotation { Breach, Cropping }
 import ./tenancy { Field, Problem, Tenancy }
 import ./treatments { History, Treatment, TreatmentItem }
 
@@ -22,6 +23,7 @@ pub data FieldSettlement is Json {
   rent_refund: Money,
   standing_crop: CropItem?,
   treatments: List<TreatmentItem>,  // In the order that they were given.
+  breaches: List<Breach>,
 }
 
 pub fn settle(lease: Tenancy) -> Settlement fails Problem | TooLarge {
@@ -109,6 +111,7 @@ fn settle_field(lease: Tenancy, field: Field, rent_refund: Money) -> FieldSettle
     rent_refund,
     standing_crop: field.standing_crop.map(crop => crop.valued(field.surrendered)),
     treatments: field.treatments.map(treatment => value_treatment(lease, field, treatment)),
+    breaches: find_breaches(lease, field),
   }
 }
 
@@ -123,6 +126,31 @@ fn value_treatment(lease: Tenancy, field: Field, treatment: Treatment) -> Treatm
   }
 
   treatment.valued(table, history, divide(field))
+}
+
+fn find_breaches(lease: Tenancy, field: Field) -> List<Breach> fails TooLarge {
+  claim if succeeds and field.surrendered == 0 { result.all(breach => breach.deduction == 0) }
+
+  // The tenant chose to sow the standing crop and is paid for it, so it counts as grown.
+  var harvests = copy field.harvests
+  if field.standing_crop is some(standing) {
+    harvests.push(Harvest { crop: standing.crop, date: standing.harvest_due })
+  }
+
+  cropping = Cropping {
+    harvests,
+    lease_began_on: lease.first_day,
+    taken_back_on: lease.taken_back_on,
+  }
+
+  var breaches = List<Breach>()
+  for promise in lease.promises {
+    if promise.covers(field.name) {
+      breaches.append(promise.breaches(cropping, field.surrendered))
+    }
+  }
+
+  breaches
 }
 
 fn divide(field: Field) -> Division {

@@ -1,5 +1,6 @@
 import ./amounts { Area }
-import ./samples { harvest, home_field, lease_of, paid, standing, top_field, treatment }
+import ./rotation { Limit, Promise }
+import ./samples { harvest, home_field, lease_of, paid, promise, standing, top_field, treatment }
 
 test "the rent falls with the area" {
   settled = settle(lease_of([top_field(), Field { ..home_field(), surrendered: 3.3333 }]))
@@ -45,4 +46,15 @@ test "a treatment is used up by its own field's harvests" {
   top = Field { ..top_field(), treatments: [lime], harvests: [harvest("oats", "2025-08-01")] }
   home = Field { ..home_field(), surrendered: 10, treatments: [lime] }
   expect settle(lease_of([top, home])).fields.map(field => field.treatments[0].value) == [450, 300]
+}
+
+test "a standing crop can break a promise, which is charged on the surrendered land that it covers" {
+  harvests = [harvest("barley", "2025-07-20")]
+  top = Field { ..top_field(), surrendered: 4, harvests, standing_crop: standing("wheat") }
+  var lease = lease_of([top, Field { ..top, name: "Other" }])
+  no_second_cereal = promise(:at_most(Limit { times: 1, in_years: 2 }))
+  lease.promises = [Promise { ..no_second_cereal, fields: Set.of(["Top"]) }]
+  settled = settle(lease)
+  expect settled.fields[0].breaches == [Breach { promise: "Cereals", year: 2026, deduction: 320 }]
+  expect settled.fields[1].breaches == []
 }

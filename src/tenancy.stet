@@ -5,6 +5,7 @@ import ./amounts { Hectares, Money }
 import ./crops { Harvest, StandingCrop }
 import ./names { Name }
 import ./rent { Prepayment }
+import ./rotation { Promise }
 import ./treatments { BenefitTable, Treatment }
 
 pub data Tenancy is Json {
@@ -14,6 +15,7 @@ pub data Tenancy is Json {
   yearly_rent: Money,
   prepaid_rent: List<Prepayment> = [],
   tables: Map<Text, BenefitTable> = Map(),  // By the kind of treatment.
+  promises: List<Promise> = [],
   fields: List<Field>,
 }
 
@@ -33,6 +35,7 @@ pub type Problem =
   | prepaid_outside_lease
   | nothing_surrendered
   | in_field(name: Text, FieldProblem)
+  | in_promise(name: Text, PromiseProblem)
 
 pub type FieldProblem =
   | repeated_name
@@ -43,6 +46,8 @@ pub type FieldProblem =
   | late_treatment(Date)
   | no_table(kind: Text)
 
+pub type PromiseProblem = repeated_name | unknown_field(name: Text) | year_outside_lease
+
 Problem is Shown {
   fn text(self) -> Text {
     match self {
@@ -50,6 +55,7 @@ Problem is Shown {
       :prepaid_outside_lease => "rent is prepaid for days that are outside the lease"
       :nothing_surrendered => "no land is surrendered, so there's nothing to settle"
       :in_field(name, problem) => "field {json.quote(name)}: {problem}"
+      :in_promise(name, problem) => "promise {json.quote(name)}: {problem}"
     }
   }
 }
@@ -64,6 +70,16 @@ FieldProblem is Shown {
       :crop_overdue(date) => "the standing crop is due on {date}, which is before taken_back_on"
       :late_treatment(date) => "the treatment of {date} is after taken_back_on"
       :no_table(kind) => "there's no table for {json.quote(kind)}"
+    }
+  }
+}
+
+PromiseProblem is Shown {
+  fn text(self) -> Text {
+    match self {
+      :repeated_name => "another promise has the same name"
+      :unknown_field(name) => "there's no field named {json.quote(name)}"
+      :year_outside_lease => "its year is outside the lease"
     }
   }
 }
@@ -86,6 +102,23 @@ pub fn Tenancy.validate(self) fails Problem {
   }
 
   if not @fields.any(field => field.surrendered > 0) { fail :nothing_surrendered }
+  @validate_promises()
+}
+
+fn Tenancy.validate_promises(self) fails Problem {
+  field_names = Set.of(@fields.map(field => Text(field.name)))
+  var seen = Set<Text>()
+  for promise in @promises {
+    if not seen.add(names.key(promise.name)) { fail :in_promise(promise.name, :repeated_name) }
+    if promise.rule is :grow_in(season) and not (@first_day.year <= season.year <= @last_day.year) {
+      fail :in_promise(promise.name, :year_outside_lease)
+    }
+
+    listed = promise.fields else continue
+    for name in listed {
+      if not field_names.has(name) { fail :in_promise(promise.name, :unknown_field(name)) }
+    }
+  }
 }
 
 pub spec fn Field.has_sound_areas(self) -> Bool { @hectares > 0 and @surrendered <= @hectares }

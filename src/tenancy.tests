@@ -1,4 +1,7 @@
-import ./samples { day, harvest, home_field, lease_of, paid, standing, top_field, treatment }
+import ./rotation { Season }
+import ./samples {
+  day, harvest, home_field, lease_of, paid, promise, standing, top_field, treatment,
+}
 
 test "land can be taken back on any day of the lease, and on no other" {
   lease = lease_of([top_field()])
@@ -58,4 +61,17 @@ test "a treatment has a table, and is on or before the day that land is taken ba
   expect lease_of([field]).validate() fails :in_field("Top", :late_treatment(_))
   field.treatments = [treatment("marl", "2026-04-01", 1)]
   expect lease_of([field]).validate() fails :in_field("Top", :no_table("marl"))
+}
+
+test "a promise is listed once, for fields that exist and a year of the lease" {
+  var lease = lease_of([top_field()])
+  sound = promise(:grow_in(Season { year: each(2020, 2030) }))
+  lease.promises = [Promise { ..sound, fields: Set.of(["Top"]) }]
+  lease.validate()
+  lease.promises = [sound, sound]
+  expect lease.validate() fails :in_promise("Cereals", :repeated_name)
+  lease.promises = [Promise { ..sound, fields: Set.of(["Tpo"]) }]
+  expect lease.validate() fails :in_promise("Cereals", :unknown_field("Tpo"))
+  lease.promises = [promise(:grow_in(Season { year: each(2019, 2031) }))]
+  expect lease.validate() fails :in_promise("Cereals", :year_outside_lease)
 }

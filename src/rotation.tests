@@ -1,0 +1,58 @@
+import ./samples { day, harvest, promise }
+
+// The years in which a promise about wheat and barley is broken, under a lease from October 2020
+// whose land is taken back in April 2026.
+fn broken(rule: Rule, harvests: [Harvest]) -> List<Int> {
+  cropping = Cropping {
+    harvests,
+    lease_began_on: day("2020-10-01"),
+    taken_back_on: day("2026-04-01"),
+  }
+
+  promise(rule).broken_years(cropping)
+}
+
+fn wheat_in(years: [Int]) -> List<Harvest> { years.map(year => harvest("wheat", "{year}-08-01")) }
+
+fn at_most(times: Int, in_years: Int) -> Rule { :at_most(Limit { times, in_years }) }
+
+test "each year over the limit is a breach, whatever order the history is in" {
+  expect broken(at_most(2, 3), wheat_in([2021, 2022, 2024, 2025])) == []
+  expect broken(at_most(2, 3), wheat_in([2024, 2021, 2023, 2022])) == [2023, 2024]
+  expect broken(at_most(2, 3), []) == []
+}
+
+test "a limit can ask for a gap, or forbid a crop" {
+  expect broken(at_most(1, 4), wheat_in([2021, 2025])) == []
+  expect broken(at_most(1, 4), wheat_in([2021, 2024])) == [2024]
+  expect broken(at_most(0, 1), wheat_in([2021, 2024])) == [2021, 2024]
+}
+
+test "two harvests in a year count once" {
+  expect broken(at_most(1, 2), wheat_in([2022, 2022])) == []
+  expect broken(at_most(1, 2), wheat_in([2021, 2022, 2022])) == [2022]
+}
+
+test "a promise's crops count together, however they're typed, and others don't count" {
+  grown = [
+    harvest("Wheat", "2021-08-01"),
+    harvest("BARLEY ", "2022-08-01"),
+    harvest("beans", "2023-08-01"),
+  ]
+  expect broken(at_most(1, 2), grown) == [2022]
+}
+
+test "the tenant isn't charged for harvests before the lease, though they count toward a limit" {
+  expect broken(at_most(1, 2), wheat_in([2018, 2019, 2020, 2021])) == [2021]
+}
+
+test "a promise to grow a crop is broken only once its year is over" {
+  expect broken(:grow_in(Season { year: 2025 }), wheat_in([2024, 2026])) == [2025]
+  expect broken(:grow_in(Season { year: 2025 }), wheat_in([2025])) == []
+  expect broken(:grow_in(Season { year: each(2026, 2030) }), []) == []
+}
+
+test "a limit that could never be broken is refused, since its numbers may be swapped" {
+  expect json.try_decode<Rule>(`{"type": "at_most", "times": 2, "in_years": 3}`) == at_most(2, 3)
+  expect json.try_decode<Rule>(`{"type": "at_most", "times": 3, "in_years": 2}`) is none
+}
