@@ -1,7 +1,7 @@
 // The library's entry point: `settle` turns a Tenancy into a Settlement.
 import json { Json }
 import time { Date }
-import ./amounts { Money, TooLarge }
+import ./amounts { Balance, Money, TooLarge }
 import ./crops { CropItem, Harvest }
 import ./land { Division }
 import ./rent { PrepaidRent, YearlyRent }
@@ -15,6 +15,7 @@ pub data Settlement is Json {
   hectares: Division,
   prepaid_rent: PrepaidRent,
   yearly_rent: YearlyRent,
+  totals: Totals,
 }
 
 pub data FieldSettlement is Json {
@@ -24,6 +25,13 @@ pub data FieldSettlement is Json {
   standing_crop: CropItem?,
   treatments: List<TreatmentItem>,  // In the order that they were given.
   breaches: List<Breach>,
+  totals: Totals,
+}
+
+pub data Totals is Json {
+  credits: Money,  // The rent refund, the standing crops and the treatments.
+  deductions: Money,
+  due_to_tenant: Balance,  // It's negative if the tenant owes the owner.
 }
 
 pub fn settle(lease: Tenancy) -> Settlement fails Problem | TooLarge {
@@ -69,6 +77,26 @@ pub fn settle(lease: Tenancy) -> Settlement fails Problem | TooLarge {
 
   claim if succeeds and result.hectares.retained == 0 { result.yearly_rent.after == 0 }
 
+  // Nobody pays or is paid for a field that the tenant keeps whole.
+  claim if succeeds {
+    every i, field in lease.fields {
+      if field.surrendered == 0 {
+        result.fields[i].totals.credits == 0 and result.fields[i].totals.deductions == 0
+      }
+    }
+  }
+
+  // The settlement adds up.
+  claim if succeeds {
+    every field in result.fields { field.adds_up() }
+  }
+
+  claim if succeeds {
+    result.totals.credits == result.fields.sum(field => field.totals.credits)
+      and result.totals.deductions == result.fields.sum(field => field.totals.deductions)
+      and result.totals.due_to_tenant == result.totals.credits - result.totals.deductions
+  }
+
   lease.validate()
   divisions = lease.fields.map(divide)
   farm = land.combined(divisions)
@@ -78,13 +106,26 @@ pub fn settle(lease: Tenancy) -> Settlement fails Problem | TooLarge {
   var fields = List<FieldSettlement>()
   for i, field in lease.fields { fields.push(settle_field(lease, field, refunds[i])) }
 
+  totals = Totals.of(
+    credits: fields.map(field => field.totals.credits),
+    deductions: fields.map(field => field.totals.deductions),
+  )
+
   Settlement {
     taken_back_on: lease.taken_back_on,
     fields,
     hectares: farm,
     prepaid_rent,
     yearly_rent: rent.reduced(lease.yearly_rent, farm),
+    totals,
   }
+}
+
+pub spec fn FieldSettlement.adds_up(self) -> Bool {
+  crop = if @standing_crop is some(item) { item.value } else { 0 }
+  @totals.credits == @rent_refund + crop + @treatments.sum(item => item.value)
+    and @totals.deductions == @breaches.sum(breach => breach.deduction)
+    and @totals.due_to_tenant == @totals.credits - @totals.deductions
 }
 
 pub spec fn is_permitted(lease: Tenancy, treatment: Treatment) -> Bool {
@@ -105,14 +146,38 @@ pub spec fn cents_due(lease: Tenancy, field: Field, treatment: Treatment) -> Int
 
 fn settle_field(lease: Tenancy, field: Field, rent_refund: Money) -> FieldSettlement
     fails TooLarge {
+  claim if succeeds { result.adds_up() }
+  claim if succeeds and field.surrendered == 0 and rent_refund == 0 {
+    result.totals.credits == 0 and result.totals.deductions == 0
+  }
+
+  standing_crop = field.standing_crop.map(crop => crop.valued(field.surrendered))
+  treatments = field.treatments.map(treatment => value_treatment(lease, field, treatment))
+  breaches = find_breaches(lease, field)
+  totals = Totals.of(
+    credits: [
+      rent_refund,
+      standing_crop?.value else 0,
+      amounts.total(treatments.map(item => item.value)),
+    ],
+    deductions: breaches.map(breach => breach.deduction),
+  )
+
   FieldSettlement {
     name: field.name,
     hectares: divide(field),
     rent_refund,
-    standing_crop: field.standing_crop.map(crop => crop.valued(field.surrendered)),
-    treatments: field.treatments.map(treatment => value_treatment(lease, field, treatment)),
-    breaches: find_breaches(lease, field),
+    standing_crop,
+    treatments,
+    breaches,
+    totals,
   }
+}
+
+fn Totals.of(credits: [Money], deductions: [Money]) -> Totals fails TooLarge {
+  credited = amounts.total(credits)
+  deducted = amounts.total(deductions)
+  Totals { credits: credited, deductions: deducted, due_to_tenant: credited - deducted }
 }
 
 fn value_treatment(lease: Tenancy, field: Field, treatment: Treatment) -> TreatmentItem {

@@ -1,5 +1,5 @@
 import ./amounts { Area }
-import ./rotation { Limit, Promise }
+import ./rotation { Limit, Promise, Season }
 import ./samples { harvest, home_field, lease_of, paid, promise, standing, top_field, treatment }
 
 test "the rent falls with the area" {
@@ -57,4 +57,32 @@ test "a standing crop can break a promise, which is charged on the surrendered l
   settled = settle(lease)
   expect settled.fields[0].breaches == [Breach { promise: "Cereals", year: 2026, deduction: 320 }]
   expect settled.fields[1].breaches == []
+}
+
+test "the credits less the deductions are due to the tenant, and a kept field adds nothing" {
+  top = Field {
+    ..top_field(),
+    standing_crop: standing("beans"),
+    treatments: [treatment("lime", "2025-09-01", 700)],
+  }
+
+  var lease = lease_of([top, Field { ..top, name: "Kept", surrendered: 0 }])
+  lease.prepaid_rent = [paid("2026-04-01", "2026-09-30", 4000)]
+  lease.promises = [promise(:grow_in(Season { year: 2025 }))]
+  settled = settle(lease)
+  expect settled.totals == Totals { credits: 14_700, deductions: 800, due_to_tenant: 13_900 }
+  expect settled.fields[0].totals == settled.totals
+}
+
+test "the tenant owes the owner if the deductions are larger" {
+  var lease = lease_of([top_field()])
+  lease.promises = [promise(:grow_in(Season { year: 2025 }))]
+  expect settle(lease).totals.due_to_tenant == -800
+}
+
+test "amounts that are too large to add up are refused" {
+  dear = treatment("lime", "2025-09-01", Balance.units(Int.max_value()))
+  top = Field { ..top_field(), treatments: [dear] }
+  expect settle(lease_of([top])).totals.due_to_tenant == dear.cost
+  expect settle(lease_of([top, Field { ..top, name: "Other" }])) fails TooLarge {}
 }
