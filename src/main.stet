@@ -1,4 +1,4 @@
-// farm-lease [FILE]
+// farm-lease [--json] [FILE]
 //
 // Reads a tenancy as JSON, and prints its settlement. All the rules are in the library.
 import cli
@@ -6,14 +6,16 @@ import io
 import json
 import system
 import ./settlement
+import ./statement
 import ./tenancy { Tenancy }
 
 // Settles a farm tenancy whose fields are taken back early.
 data Options {
   file: cli.File?,  // the tenancy, as JSON (standard input if it's left out)
+  as_json: Bool,    // print the settlement as JSON
 }
 
-Options is cli.Cli { file as "FILE" }
+Options is cli.Cli { file as "FILE", as_json as "--json" }
 
 table Failure | exit_code: u8 {
   refused     | 1
@@ -34,7 +36,12 @@ fn main() -> u8 {
   // A misspelled name is refused, since skipping it could drop something that's owed.
   lease = json.decode_strict<Tenancy>(input) catch e { return report(:refused, "{e}") }
   settled = settlement.settle(lease) catch e { return report(:refused, "{e}") }
-  output = json.pretty(json.encode(settled)) + "\n"
+  output = if options.as_json {
+    json.pretty(json.encode(settled)) + "\n"
+  } else {
+    statement.text(settled)
+  }
+
   io.with_stdout(add => add(output)) catch e {
     return report(:output_lost, "the output is incomplete: {e}")
   }

@@ -6,6 +6,9 @@ const small = """
    "yearly_rent": 8000, "fields": [\{"name": "Top", "hectares": 10, "surrendered": 2.5}]}
   """
 
+const hill_farm: Str = embed "../examples/hill-farm.json"
+const hill_farm_statement: Str = embed "../examples/hill-farm.txt"
+
 fn with_tool(scene: fn()) {
   scenarios.run(main, autostart: false, files: [("small.json", small)], scene)
 }
@@ -16,10 +19,16 @@ fn refusal(message: Str) -> CommandResult {
 
 test "a tenancy is read from a file or from standard input" with scenarios {
   with_tool(() => {
-    printed = run_command("small.json")
+    printed = run_command("--json small.json")
     expect printed.exit_code == 0
     expect json.decode<settlement.Settlement>(printed.stdout).yearly_rent.after == 6000
-    expect run_command("", input: small) == printed
+    expect run_command("--json", input: small) == printed
+  })
+}
+
+test "the example, which has every kind of item, gives its statement" with scenarios {
+  with_tool(() => {
+    expect run_command("", input: hill_farm) == CommandResult { stdout: hill_farm_statement }
   })
 }
 

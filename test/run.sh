@@ -23,6 +23,8 @@ cat > small.json <<'END'
  "yearly_rent": 8000, "fields": [{"name": "Top", "hectares": 10, "surrendered": 2.5}]}
 END
 expect_exit 0 "$PROGRAM" small.json
+expect_text out 'Top: 10 ha, 2.5 ha surrendered, 7.5 ha retained'
+expect_exit 0 "$PROGRAM" --json small.json
 expect_text out '"after": 6000.00'
 
 echo '{}' > empty.json
