@@ -61,7 +61,6 @@ pub fn refund_by_field(refund: Money, fields: [Division]) -> List<Money> {
     if field.surrendered == 0 { result[i] == 0 }
   }
 
-  shares = Balance(refund).split_by_weights(fields.map(field => field.surrendered.units))
-    else panic("some land is surrendered")
+  shares = Balance(refund).split_by_weights(fields.map(field => field.surrendered.units)) else never
   shares.map(share => Money(share))
 }

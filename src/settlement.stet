@@ -1,4 +1,7 @@
 // The library's entry point: `settle` turns a Tenancy into a Settlement.
+
+must only panic explicitly
+
 import json { Json }
 import time { Date }
 import ./amounts { Balance, Money, TooLarge }
@@ -35,6 +38,8 @@ pub data Totals is Json {
 }
 
 pub fn settle(lease: Tenancy) -> Settlement fails Problem | TooLarge {
+  claim never panics
+
   // No land appears or vanishes, in any field or over the farm.
   claim if succeeds {
     result.fields.size == lease.fields.size and every i, field in lease.fields {
@@ -50,24 +55,8 @@ pub fn settle(lease: Tenancy) -> Settlement fails Problem | TooLarge {
         == lease.fields.sum(field => field.hectares)
   }
 
-  // No treatment earns more than it cost, and none earns anything without a consent that it needed.
   claim if succeeds {
-    every i, field in lease.fields {
-      result.fields[i].treatments.size == field.treatments.size
-        and every j, treatment in field.treatments {
-          result.fields[i].treatments[j].value <= treatment.cost
-            and (is_permitted(lease, treatment) or result.fields[i].treatments[j].value == 0)
-        }
-    }
-  }
-
-  // Each earns just what its table gives, for its own field's history and area.
-  claim if succeeds {
-    every i, field in lease.fields {
-      every j, treatment in field.treatments {
-        result.fields[i].treatments[j].value.units == cents_due(lease, field, treatment)
-      }
-    }
+    every i, field in lease.fields { result.fields[i].pays_for_treatments(lease, field) }
   }
 
   // The tenant never gets back more rent than was prepaid, and pays none if no land is left.
@@ -76,6 +65,15 @@ pub fn settle(lease: Tenancy) -> Settlement fails Problem | TooLarge {
   }
 
   claim if succeeds and result.hectares.retained == 0 { result.yearly_rent.after == 0 }
+
+  // The yearly rent falls in proportion to the area, to the nearest cent.
+  claim if succeeds {
+    amounts.is_nearest(
+      lease.yearly_rent.units - result.yearly_rent.after.units,
+      lease.yearly_rent.units * result.hectares.surrendered.units,
+      result.hectares.original.units,
+    )
+  }
 
   // Nobody pays or is paid for a field that the tenant keeps whole.
   claim if succeeds {
@@ -104,7 +102,13 @@ pub fn settle(lease: Tenancy) -> Settlement fails Problem | TooLarge {
   refunds = rent.refund_by_field(prepaid_rent.refunded, divisions)
 
   var fields = List<FieldSettlement>()
-  for i, field in lease.fields { fields.push(settle_field(lease, field, refunds[i])) }
+  for i, field in lease.fields {
+    invariant fields.size == i
+    invariant every k in 0..i { fields[k].pays_for_treatments(lease, lease.fields[k]) }
+    invariant fields.sum(done => done.rent_refund) == refunds[..i].sum()
+
+    fields.push(settle_field(lease, field, refunds[i]))
+  }
 
   totals = Totals.of(
     credits: fields.map(field => field.totals.credits),
@@ -128,6 +132,16 @@ pub spec fn FieldSettlement.adds_up(self) -> Bool {
     and @totals.due_to_tenant == @totals.credits - @totals.deductions
 }
 
+// No treatment earns more than it cost, or anything without a consent that it needed. Each earns
+// just what its table gives, for its own field's history and area.
+pub spec fn FieldSettlement.pays_for_treatments(self, lease: Tenancy, field: Field) -> Bool {
+  @treatments.size == field.treatments.size and every j, treatment in field.treatments {
+    @treatments[j].value <= treatment.cost
+      and (is_permitted(lease, treatment) or @treatments[j].value == 0)
+      and @treatments[j].value.units == cents_due(lease, field, treatment)
+  }
+}
+
 pub spec fn is_permitted(lease: Tenancy, treatment: Treatment) -> Bool {
   lease.tables.get(treatment.kind) is some(table)
     and (not table.needs_consent or treatment.consent is not none)
@@ -146,7 +160,13 @@ pub spec fn cents_due(lease: Tenancy, field: Field, treatment: Treatment) -> Int
 
 fn settle_field(lease: Tenancy, field: Field, rent_refund: Money) -> FieldSettlement
     fails TooLarge {
-  claim if succeeds { result.adds_up() }
+  proved require lease.can_settle(field)
+
+  claim if succeeds {
+    result.adds_up() and result.pays_for_treatments(lease, field)
+  }
+
+  claim if succeeds { result.rent_refund == rent_refund }
   claim if succeeds and field.surrendered == 0 and rent_refund == 0 {
     result.totals.credits == 0 and result.totals.deductions == 0
   }
@@ -181,9 +201,11 @@ fn Totals.of(credits: [Money], deductions: [Money]) -> Totals fails TooLarge {
 }
 
 fn value_treatment(lease: Tenancy, field: Field, treatment: Treatment) -> TreatmentItem {
+  proved require field.has_sound_areas() and lease.can_value(treatment)
+
   claim result.value.units == cents_due(lease, field, treatment)
 
-  table = lease.tables.get(treatment.kind) else panic("the treatments were validated")
+  table = lease.tables.get(treatment.kind) else never
   history = History {
     harvests: field.harvests,
     has_standing_crop: field.standing_crop is not none,
@@ -219,7 +241,9 @@ fn find_breaches(lease: Tenancy, field: Field) -> List<Breach> fails TooLarge {
 }
 
 fn divide(field: Field) -> Division {
-  Division.of(field.hectares, field.surrendered) else panic("the areas were validated")
+  proved require field.has_sound_areas()
+
+  Division.of(field.hectares, field.surrendered) else never
 }
 
 // If two tenancies differ in a field only by one more harvest, no treatment there is worth more.

@@ -86,7 +86,10 @@ PromiseProblem is Shown {
 
 // Fails with the first problem that it finds.
 pub fn Tenancy.validate(self) fails Problem {
-  claim if succeeds { @fields.all(field => field.has_sound_areas()) }
+  claim if succeeds {
+    every field in @fields { @can_settle(field) }
+  }
+
   claim if succeeds { @fields.any(field => field.surrendered > 0) }
 
   if not (@first_day <= @taken_back_on <= @last_day) { fail :taken_back_outside_lease }
@@ -123,8 +126,16 @@ fn Tenancy.validate_promises(self) fails Problem {
 
 pub spec fn Field.has_sound_areas(self) -> Bool { @hectares > 0 and @surrendered <= @hectares }
 
+pub spec fn Tenancy.can_value(self, treatment: Treatment) -> Bool {
+  treatment.applied_on <= @taken_back_on and @tables.has(treatment.kind)
+}
+
+pub spec fn Tenancy.can_settle(self, field: Field) -> Bool {
+  field.has_sound_areas() and every treatment in field.treatments { @can_value(treatment) }
+}
+
 fn Tenancy.problem_in(self, field: Field) -> FieldProblem? {
-  claim if result is none { field.has_sound_areas() }
+  claim if result is none { @can_settle(field) }
 
   if field.hectares == 0 { return :no_area }
   if field.surrendered > field.hectares { return :surrenders_too_much }
