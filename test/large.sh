@@ -1,0 +1,34 @@
+#!/bin/sh
+# Settles an estate far larger than a real one: 20,000 fields, each with 25 harvests and 10
+# treatments. It runs the built program, $PROGRAM, in an empty folder.
+set -eu
+
+awk 'BEGIN {
+  print "{\"first_day\": \"2000-10-01\", \"last_day\": \"2030-09-30\","
+  print "\"taken_back_on\": \"2026-04-01\", \"yearly_rent\": 40000000,"
+  print "\"prepaid_rent\": [{\"first_day\": \"2026-04-01\", \"last_day\": \"2026-09-30\","
+  print "  \"amount\": 20000000}],"
+  print "\"tables\": {\"lime\": {\"needs_consent\": false, \"used_up_by\": \"harvest\","
+  print "  \"percent_left\": [100, 50]}},"
+  print "\"promises\": [{\"name\": \"Rest\", \"crops\": [\"wheat\"], \"deduction_per_hectare\": 10,"
+  print "  \"rule\": {\"type\": \"at_most\", \"times\": 23, \"in_years\": 24}}],"
+  print "\"fields\": ["
+  for (field = 1; field <= 20000; field++) {
+    printf "%s{\"name\": \"Field %d\",", (field > 1 ? "," : ""), field
+    printf "\"hectares\": 10, \"surrendered\": 5, \"harvests\": ["
+    for (year = 2001; year <= 2025; year++)
+      printf "%s{\"crop\": \"wheat\", \"date\": \"%d-08-01\"}", (year > 2001 ? "," : ""), year
+    printf "], \"treatments\": ["
+    for (year = 2016; year <= 2025; year++)
+      printf "%s{\"kind\": \"lime\", \"applied_on\": \"%d-09-01\", \"cost\": 400}",
+        (year > 2016 ? "," : ""), year
+    print "]}"
+  }
+  print "]}"
+}' > estate.json
+
+# Each field gets 500 of rent and 300 for lime, less two breaches of 50.
+"$PROGRAM" estate.json > statement
+grep -q 'The owner pays the tenant  *14,000,000.00$' statement
+"$PROGRAM" --json estate.json > settlement.json
+grep -q '"due_to_tenant": 14000000.00' settlement.json
