@@ -7,12 +7,16 @@ import ./names { Name }
 
 pub type Crops = List<Name> where not it.is_empty(), "can't be empty"
 
+// An empty list could be meant as every field or as none.
+pub type FieldNames = Set<Text>
+  where not it.is_empty(), "can't be empty. Leave it out for all fields"
+
 pub data Promise is Json {
   name: Name,
   crops: Crops,  // The rule treats these as one crop, such as all the cereals.
   rule: Rule,
   deduction_per_hectare: Money,  // For each year in which it's broken.
-  fields: Set<Text>? = none,  // The names of the fields that it covers, if that isn't all of them.
+  fields: FieldNames? = none,  // The names of the fields that it covers, if that isn't all of them.
 }
 
 // A crop belongs to the calendar year of its harvest.

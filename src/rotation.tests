@@ -56,3 +56,9 @@ test "a limit that could never be broken is refused, since its numbers may be sw
   expect json.try_decode<Rule>(`{"type": "at_most", "times": 2, "in_years": 3}`) == at_most(2, 3)
   expect json.try_decode<Rule>(`{"type": "at_most", "times": 3, "in_years": 2}`) is none
 }
+
+test "a promise's list of fields can't be empty" {
+  written = json.encode(Promise { ..promise(at_most(1, 2)), fields: Set.of(["Top"]) })
+  expect json.try_decode<Promise>(written) is not none
+  expect json.try_decode<Promise>(written.replace(`["Top"]`, "[]")) is none
+}
