@@ -15,3 +15,27 @@ SPEC.md is a short brief, so these were decided without the owner.
 4. The tenant pays no rent for land that's gone, and never gets back more rent than was prepaid.
 5. Nobody pays or is paid for a field that the tenant keeps whole.
 6. The settlement adds up: each field's balance is its items less its deductions, and the total is the sum of the fields.
+
+## Other rules
+- A field's crops and treatments cover it evenly. If they don't, as with drains under only the part that's kept, the agent lists it as two fields.
+- Each step that a person would write down is rounded to the nearest cent, with a half going up: a treatment's cost on the surrendered land and then its value, a crop's sale per hectare and then its value, each prepayment's unused part and then the refund, each deduction, and the fall in rent.
+- The fields' rent refunds add up exactly to the whole refund. A spare cent goes to the field that lost most by rounding, or to the earlier of two.
+- Prepayments may overlap, as installments do. What's unused on the retained land is carried forward, and isn't part of the payment.
+- A harvest on the day of a treatment doesn't use it up. Each later harvest does, even two in a year.
+- A year is used up on each anniversary of the treatment. That of 29 February is 1 March in other years.
+- A treatment from before the lease's first day is valued like any other, since the lease may be a renewal.
+- A standing crop that would cost more to finish than it would sell for is worth nothing. One that's due after the lease's last day is still paid for.
+- For promises, a crop belongs to the calendar year of its harvest, and the standing crop counts as grown in the year that it's due. A year with no harvest listed had no crop.
+- Harvests from before the lease count toward an `at_most` limit, but are never charged.
+- A `grow_in` promise isn't broken if the land is taken back before its year is over.
+- Crop names match whatever their case and outer spaces. A treatment's `kind` and a promise's `fields` have to be spelled exactly.
+- A field that's kept whole is in the JSON with its items at zero, and is one line of the statement.
+- A tenancy is refused, with the first problem found, if:
+  - it surrenders no land, or a field has no area or surrenders more than it has
+  - two fields or two promises have the same name, ignoring case and outer spaces
+  - `taken_back_on`, a prepaid day or a promise's year is outside the lease
+  - a harvest or a treatment is after `taken_back_on`, or a standing crop is due before it
+  - a treatment has no table, or a promise names a field that isn't there
+  - a table's `percent_left` or a promise's `crops` or `fields` is an empty list, or a limit's `times` isn't less than its `in_years`
+  - its JSON has an unknown name, a negative amount or too many decimal places
+  - an amount or an area doesn't fit in 64 bits, counted in cents or square meters
