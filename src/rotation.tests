@@ -1,15 +1,15 @@
 import ./samples { day, harvest, promise }
 
-// The years in which a promise about wheat and barley is broken, under a lease from October 2020
-// whose land is taken back in April 2026.
-fn broken(rule: Rule, harvests: [Harvest]) -> List<Int> {
+// The years in which a promise is broken, under a lease from October 2020 whose land is taken back
+// in April 2026.
+fn broken(rule: Rule, harvests: [Harvest], crops: [Name] = ["wheat", "barley"]) -> List<Int> {
   cropping = Cropping {
     harvests,
     lease_began_on: day("2020-10-01"),
     taken_back_on: day("2026-04-01"),
   }
 
-  promise(rule).broken_years(cropping)
+  Promise { ..promise(rule), crops: copy crops }.broken_years(cropping)
 }
 
 fn wheat_in(years: [Int]) -> List<Harvest> { years.map(year => harvest("wheat", "{year}-08-01")) }
@@ -40,6 +40,13 @@ test "a promise's crops count together, however they're typed, and others don't 
     harvest("beans", "2023-08-01"),
   ]
   expect broken(at_most(1, 2), grown) == [2022]
+}
+
+test "a promise can type its own crops in any way too" {
+  harvests = wheat_in([2024, 2025])
+  crops: Crops = [each("Wheat", " WHEAT ")]
+  expect broken(at_most(1, 2), harvests, crops) == [2025]
+  expect broken(:grow_in(Season { year: 2025 }), harvests, crops) == []
 }
 
 test "the tenant isn't charged for harvests before the lease, though they count toward a limit" {

@@ -1,6 +1,9 @@
 import ./amounts { Area }
+import ./crops { StandingCrop }
 import ./rotation { Limit, Promise, Season }
-import ./samples { harvest, home_field, lease_of, paid, promise, standing, top_field, treatment }
+import ./samples {
+  day, harvest, home_field, lease_of, paid, promise, standing, top_field, treatment,
+}
 
 test "the rent falls with the area" {
   settled = settle(lease_of([top_field(), Field { ..home_field(), surrendered: 3.3333 }]))
@@ -35,6 +38,23 @@ test "a refund that doesn't divide evenly loses no cent and gains none" {
   expect settle(lease).fields.map(field => field.rent_refund) == [66.67, 66.67, 66.66]
 }
 
+test "a spare cent goes to the field that lost most by rounding" {
+  // The exact shares are 28.571…, 14.285… and 57.142…, so it's neither the first nor the largest.
+  var lease = lease_of([
+    Field { ..top_field(), name: "A", surrendered: 2 },
+    Field { ..top_field(), name: "B", surrendered: 1 },
+    Field { ..top_field(), name: "C", surrendered: 4 },
+  ])
+  lease.prepaid_rent = [paid("2026-04-01", "2026-09-30", 428.57)]
+  expect settle(lease).fields.map(field => field.rent_refund) == [28.57, 14.29, 57.14]
+}
+
+test "a standing crop that's due after the lease's last day is still paid for" {
+  var lease = lease_of([Field { ..top_field(), standing_crop: standing("wheat") }])
+  lease.last_day = day("2026-06-30")
+  expect settle(lease).totals.due_to_tenant == 12_000
+}
+
 test "only the surrendered part of a standing crop is paid for" {
   field = Field { ..home_field(), surrendered: 5, standing_crop: standing("wheat") }
   settled = settle(lease_of([field, top_field()]))
@@ -57,6 +77,22 @@ test "a standing crop can break a promise, which is charged on the surrendered l
   settled = settle(lease)
   expect settled.fields[0].breaches == [Breach { promise: "Cereals", year: 2026, deduction: 320 }]
   expect settled.fields[1].breaches == []
+}
+
+// The years in which a second cereal in a row is charged, if land is taken back in the autumn of
+// 2026 with next year's wheat already sown.
+fn autumn_breaches(barley_cut_on: Str) -> List<Int> {
+  wheat = StandingCrop { ..standing("wheat"), harvest_due: day("2027-08-15") }
+  harvests = [harvest("barley", barley_cut_on)]
+  var lease = lease_of([Field { ..top_field(), harvests, standing_crop: wheat }])
+  lease.taken_back_on = day("2026-11-01")
+  lease.promises = [promise(:at_most(Limit { times: 1, in_years: 2 }))]
+  settle(lease).fields[0].breaches.map(breach => breach.year)
+}
+
+test "a standing crop counts in the year that it's due, and not the year that the land goes" {
+  expect autumn_breaches(barley_cut_on: "2026-07-20") == [2027]
+  expect autumn_breaches(barley_cut_on: "2025-07-20") == []
 }
 
 test "the credits less the deductions are due to the tenant, and a kept field adds nothing" {

@@ -75,3 +75,19 @@ test "a promise is listed once, for fields that exist and a year of the lease" {
   lease.promises = [promise(:grow_in(Season { year: each(2019, 2031) }))]
   expect lease.validate() fails :in_promise("Cereals", :year_outside_lease)
 }
+
+test "a promise can't be listed twice, however it's typed" {
+  var lease = lease_of([top_field()])
+  cereals = promise(:grow_in(Season { year: 2025 }))
+  name: Name = each("cereals", " cereals", "CEREALS ")
+  lease.promises = [cereals, Promise { ..cereals, name: "Roots" }, Promise { ..cereals, name }]
+  expect lease.validate() fails :in_promise(_, :repeated_name)
+}
+
+test "a treatment's kind and a promise's fields have to be spelled exactly" {
+  var lease = lease_of([top_field()])
+  lease.promises = [Promise { ..promise(:grow_in(Season { year: 2025 })), fields: Set.of(["top"]) }]
+  expect lease.validate() fails :in_promise("Cereals", :unknown_field("top"))
+  limed = Field { ..top_field(), treatments: [treatment("Lime", "2025-09-01", 1)] }
+  expect lease_of([limed]).validate() fails :in_field("Top", :no_table("Lime"))
+}

@@ -20,6 +20,11 @@ fn fresh() -> History {
   History { harvests: [], has_standing_crop: false, taken_back_on: day("2026-04-01") }
 }
 
+fn years_used(applied_on: Str, by: Str) -> Int {
+  history = History { ..fresh(), taken_back_on: day(by) }
+  treatment("lime", applied_on, 1000).valued(halving(:year), history, land(1, 1)).steps
+}
+
 test "each harvest moves a treatment along its table, until nothing is left" {
   dates = ["2025-08-01", "2023-08-01", "2024-08-01", "2024-08-01"]
   values = List.filled_by(5, n => value(halving(:harvest), "2022-09-01", dates[..n]))
@@ -41,6 +46,14 @@ test "a table by the year counts anniversaries, and not harvests" {
   expect value(halving(:year), "2025-04-02", ["2025-08-01"], true) == 1000
   expect value(halving(:year), "2025-04-01", []) == 500
   expect value(halving(:year), "0001-01-01", []) == 0
+}
+
+test "the anniversary of 29 February is 1 March, except in a leap year" {
+  expect years_used("2024-02-29", by: "2025-02-28") == 0
+  expect years_used("2024-02-29", by: "2025-03-01") == 1
+  expect years_used("2024-02-29", by: "2028-02-28") == 3
+  expect years_used("2024-02-29", by: "2028-02-29") == 4
+  expect years_used("2023-03-01", by: "2024-02-29") == 0
 }
 
 test "only the cost on the surrendered land is paid for" {
