@@ -8,7 +8,7 @@ A library that settles a farm tenancy when fields are taken back early, and a sm
     tmp/farm-lease examples/hill-farm.json          # a statement for people
     tmp/farm-lease --json examples/hill-farm.json   # the same settlement as JSON
 
-[examples/hill-farm.json](examples/hill-farm.json) uses every kind of input, and [examples/hill-farm.txt](examples/hill-farm.txt) is its statement. With no file, the command reads standard input. It exits with 1 if the tenancy is refused, 2 for a wrong option or a file that can't be read, and 3 if output was lost.
+[examples/hill-farm.json](examples/hill-farm.json) uses every kind of input, and [examples/hill-farm.txt](examples/hill-farm.txt) is its statement. With no file, the command reads standard input. It exits with 1 if the tenancy is refused, 2 for a wrong option or a file that can't be read, and 3 if the settlement couldn't all be written, as to a full disk or a closed pipe.
 
 ## The library
 

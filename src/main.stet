@@ -42,9 +42,8 @@ fn main() -> u8 {
     statement.text(settled)
   }
 
-  io.with_stdout(add => add(output)) catch e {
-    return report(:output_lost, "the output is incomplete: {e}")
-  }
+  // A buffered print to a closed pipe would end the program with no message, and another code.
+  io.write_stdout(output) catch e { return report(:output_lost, "the output is incomplete: {e}") }
 
   0
 }

@@ -1,5 +1,5 @@
 // These tests run the real main on a simulated machine.
-import server/scenarios { CommandResult, run_command }
+import server/scenarios { CommandResult, run_command, start_command }
 
 const small = """
   \{"first_day": "2020-10-01", "last_day": "2030-09-30", "taken_back_on": "2026-04-01",
@@ -49,5 +49,22 @@ test "a file that can't be read exits with 2" with scenarios {
   with_tool(() => {
     expect run_command("x")
       == CommandResult { exit_code: 2, stderr: "farm-lease: \"x\": no such file or folder\n" }
+  })
+}
+
+test "a wrong option exits with 2, and nothing is settled" with scenarios {
+  with_tool(() => {
+    expect run_command("--xml small.json") is CommandResult { exit_code: 2, stdout: "", .. }
+  })
+}
+
+test "output that's lost exits with 3" with scenarios {
+  with_tool(() => {
+    tool = start_command(each("", "--json"))
+    tool.close_output()
+    tool.type_text(small)
+    tool.close_input()
+    expect tool.wait_for_exit(1s) == 3
+    expect tool.stderr().starts_with("farm-lease: the output is incomplete")
   })
 }

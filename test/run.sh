@@ -27,6 +27,12 @@ expect_text out 'Top: 10 ha, 2.5 ha surrendered, 7.5 ha retained'
 expect_exit 0 "$PROGRAM" --json small.json
 expect_text out '"after": 6000.00'
 
+# A full disk loses the output.
+if [ -w /dev/full ]; then
+  expect_exit 3 sh -c '"$PROGRAM" small.json > /dev/full'
+  expect_text err 'the output is incomplete'
+fi
+
 echo '{}' > empty.json
 expect_exit 1 "$PROGRAM" empty.json
 expect_text err first_day
