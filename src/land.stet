@@ -23,9 +23,14 @@ pub fn Division.of(original: Hectares, surrendered: Hectares) -> Division? {
   Division { original, surrendered, retained: original - surrendered }
 }
 
+// Whether `part` is in proportion to the surrendered area, to the nearest cent.
+pub spec fn Division.is_surrendered_share(self, part: Money, of: Money) -> Bool {
+  is_nearest(part.units, of.units * @surrendered.units, @original.units)
+}
+
 // Returns the part of an amount for all the land that belongs to the surrendered land.
 pub fn Division.surrendered_share(self, amount: Money) -> Money {
-  claim is_nearest(result.units, amount.units * @surrendered.units, @original.units)
+  claim @is_surrendered_share(result, of: amount)
   claim result <= amount
   claim if @surrendered == 0 { result == 0 }
   claim if @retained == 0 { result == amount }

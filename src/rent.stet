@@ -1,7 +1,7 @@
 // Shares the rent between the land that's surrendered and the land that's left, by area.
 import json { Json }
 import time { Date }
-import ./amounts { Balance, Money, TooLarge, is_nearest }
+import ./amounts { Balance, Money, TooLarge, is_nearest, nearest }
 import ./land { Division }
 
 pub data YearlyRent is Json { before: Money, reduction: Money, after: Money }
@@ -23,11 +23,22 @@ pub fn reduced(yearly_rent: Money, farm: Division) -> YearlyRent {
 pub data Prepayment is Json { first_day: Date, last_day: Date, amount: Money }
   where first_day <= last_day, "last_day is before first_day"
 
+// The rule for what's unused, as the claims state it: the days that are left, out of those paid
+// for.
+pub spec fn Prepayment.cents_unused(self, day: Date) -> Int {
+  if day > @last_day { return 0 }
+  if day <= @first_day { return @amount.units }
+
+  days_left = time.days_between(day, @last_day) + 1
+  nearest(@amount.units * days_left, time.days_between(@first_day, @last_day) + 1)
+}
+
 // Returns the part of the payment that's for `day` and the days after it.
 pub fn Prepayment.unused_from(self, day: Date) -> Money {
   claim result <= @amount
   claim if day <= @first_day { result == @amount }
   claim if day > @last_day { result == 0 }
+  claim result.units == @cents_unused(day)
 
   days = time.days_between(@first_day, @last_day) + 1
   days_used = time.days_between(@first_day, day).clamp(0, days)
@@ -45,10 +56,19 @@ pub fn prepaid(payments: [Prepayment], taken_back_on: Date, farm: Division) -> P
   claim if succeeds { result.refunded + result.carried_forward == result.unused }
   claim if succeeds { result.unused <= payments.sum(payment => payment.amount) }
   claim if succeeds and farm.retained == 0 { result.carried_forward == 0 }
+  claim if succeeds {
+    result.unused.units == payments.sum(payment => payment.cents_unused(taken_back_on))
+      and farm.is_surrendered_share(result.refunded, of: result.unused)
+  }
 
   unused = amounts.total(payments.map(payment => payment.unused_from(taken_back_on)))
   refunded = farm.surrendered_share(unused)
   PrepaidRent { unused, refunded, carried_forward: unused - refunded }
+}
+
+// Whether `share` is less than a cent from `part / whole` of the refund.
+pub spec fn is_fair_share(share: Money, refund: Money, part: Int, whole: Int) -> Bool {
+  -whole < share.units * whole - refund.units * part < whole
 }
 
 // Shares a refund among the fields by their surrendered areas. Rounding each field's share by
@@ -59,6 +79,11 @@ pub fn refund_by_field(refund: Money, fields: [Division]) -> List<Money> {
   claim result.size == fields.size and result.sum() == refund
   claim every i, field in fields {
     if field.surrendered == 0 { result[i] == 0 }
+  }
+
+  spec all_surrendered = fields.sum(field => field.surrendered.units)
+  claim every i, field in fields {
+    is_fair_share(result[i], refund, field.surrendered.units, all_surrendered)
   }
 
   shares = Balance(refund).split_by_weights(fields.map(field => field.surrendered.units)) else never

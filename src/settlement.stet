@@ -75,6 +75,39 @@ pub fn settle(lease: Tenancy) -> Settlement fails Problem | TooLarge {
     )
   }
 
+  claim if succeeds {
+    result.yearly_rent.before == lease.yearly_rent
+      and result.yearly_rent.reduction + result.yearly_rent.after == lease.yearly_rent
+  }
+
+  // Unused rent is refunded in proportion to the area, and the rest is carried forward.
+  claim if succeeds {
+    result.prepaid_rent.unused.units
+        == lease.prepaid_rent.sum(paid => paid.cents_unused(lease.taken_back_on))
+      and result.hectares.is_surrendered_share(
+        result.prepaid_rent.refunded,
+        of: result.prepaid_rent.unused,
+      )
+      and result.prepaid_rent.refunded + result.prepaid_rent.carried_forward
+        == result.prepaid_rent.unused
+  }
+
+  // The fields' refunds add up to the whole, and each is within a cent of its share by area.
+  claim if succeeds {
+    result.fields.sum(field => field.rent_refund) == result.prepaid_rent.refunded
+  }
+
+  claim if succeeds {
+    every i, field in lease.fields {
+      rent.is_fair_share(
+        result.fields[i].rent_refund,
+        result.prepaid_rent.refunded,
+        field.surrendered.units,
+        result.hectares.surrendered.units,
+      )
+    }
+  }
+
   // Nobody pays or is paid for a field that the tenant keeps whole.
   claim if succeeds {
     every i, field in lease.fields {
@@ -106,6 +139,7 @@ pub fn settle(lease: Tenancy) -> Settlement fails Problem | TooLarge {
     invariant fields.size == i
     invariant every k in 0..i { fields[k].pays_for_treatments(lease, lease.fields[k]) }
     invariant fields.sum(done => done.rent_refund) == refunds[..i].sum()
+    invariant every k in 0..i { fields[k].rent_refund == refunds[k] }
 
     fields.push(settle_field(lease, field, refunds[i]))
   }
