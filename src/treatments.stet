@@ -63,6 +63,23 @@ fn History.steps_since(self, applied_on: Date, step: Step) -> Size {
   }
 }
 
+// How many anniversaries of `start` have come by `day`. That of 29 February comes with 1 March in a
+// year that has no leap day.
+spec fn anniversaries(start: Date, day: Date) -> Int {
+  has_come = day.month > start.month or day.month == start.month and day.day >= start.day
+  day.year - start.year - if has_come { 0 } else { 1 }
+}
+
+// The rule for how far a treatment has gone along its table, as the claims state it.
+pub spec fn Treatment.steps_taken(self, step: Step, history: History) -> Int {
+  later_harvests = history.harvests.count(harvest => @applied_on < harvest.date)
+  match step {
+    :harvest => later_harvests
+    :harvest_or_standing_crop => later_harvests + if history.has_standing_crop { 1 } else { 0 }
+    :year => anniversaries(@applied_on, history.taken_back_on)
+  }
+}
+
 // The rule for a treatment's value, as the claims state it.
 pub spec fn Treatment.cents_due(
   self,
@@ -73,14 +90,7 @@ pub spec fn Treatment.cents_due(
 ) -> Int {
   if table.needs_consent and @consent is none { return 0 }
 
-  later_harvests = history.harvests.count(harvest => @applied_on < harvest.date)
-  steps = match table.used_up_by {
-    :harvest => later_harvests
-    :harvest_or_standing_crop => later_harvests + if history.has_standing_crop { 1 } else { 0 }
-    :year => @applied_on.months_until(history.taken_back_on) / 12
-  }
-
-  percent = table.percent_left.get(steps) else return 0
+  percent = table.percent_left.get(@steps_taken(table.used_up_by, history)) else return 0
   nearest(nearest(@cost.units * surrendered.units, original.units) * percent.units, 10_000)
 }
 
