@@ -167,12 +167,14 @@ pub spec fn FieldSettlement.adds_up(self) -> Bool {
 }
 
 // No treatment earns more than it cost, or anything without a consent that it needed. Each earns
-// just what its table gives, for its own field's history and area.
+// just what its table gives, for its own field's history and area, and shows how.
 pub spec fn FieldSettlement.pays_for_treatments(self, lease: Tenancy, field: Field) -> Bool {
   @treatments.size == field.treatments.size and every j, treatment in field.treatments {
     @treatments[j].value <= treatment.cost
       and (is_permitted(lease, treatment) or @treatments[j].value == 0)
       and @treatments[j].value.units == cents_due(lease, field, treatment)
+      and lease.tables.get(treatment.kind) is some(table)
+      and @treatments[j].shows_working(treatment, table, history_of(lease, field), @hectares)
   }
 }
 
@@ -183,13 +185,15 @@ pub spec fn is_permitted(lease: Tenancy, treatment: Treatment) -> Bool {
 
 pub spec fn cents_due(lease: Tenancy, field: Field, treatment: Treatment) -> Int {
   table = lease.tables.get(treatment.kind) else return 0
-  history = History {
+  treatment.cents_due(table, history_of(lease, field), field.surrendered, field.hectares)
+}
+
+pub spec fn history_of(lease: Tenancy, field: Field) -> History {
+  History {
     harvests: field.harvests,
     has_standing_crop: field.standing_crop is not none,
     taken_back_on: lease.taken_back_on,
   }
-
-  treatment.cents_due(table, history, field.surrendered, field.hectares)
 }
 
 fn settle_field(lease: Tenancy, field: Field, rent_refund: Money) -> FieldSettlement
@@ -297,5 +301,10 @@ pub proof fn another_harvest_raises_no_value(
     every j in 0..before.fields[i].treatments.size {
       second.fields[i].treatments[j].value <= first.fields[i].treatments[j].value
     }
+  }
+
+  // Each value is what its table gives, so it's enough to compare those.
+  prove every treatment in before.fields[i].treatments {
+    cents_due(after, after.fields[i], treatment) <= cents_due(before, before.fields[i], treatment)
   }
 }

@@ -94,6 +94,26 @@ pub spec fn Treatment.cents_due(
   nearest(nearest(@cost.units * surrendered.units, original.units) * percent.units, 10_000)
 }
 
+// Whether the working that's shown beside a treatment is true, and is what gave its value.
+pub spec fn TreatmentItem.shows_working(
+  self,
+  treatment: Treatment,
+  table: BenefitTable,
+  history: History,
+  field: Division,
+) -> Bool {
+  opaque
+  unused = nearest(@surrendered_cost.units * @percent_left.units, 10_000)
+  @kind == treatment.kind
+    and @applied_on == treatment.applied_on
+    and field.is_surrendered_share(@surrendered_cost, of: treatment.cost)
+    and @used_up_by == table.used_up_by
+    and @steps == treatment.steps_taken(table.used_up_by, history)
+    and @percent_left == (table.percent_left.get(@steps) else 0)
+    and @lacks_consent == (table.needs_consent and treatment.consent is none)
+    and @value.units == if @lacks_consent { 0 } else { unused }
+}
+
 pub fn Treatment.valued(
   self,
   table: BenefitTable,
@@ -107,6 +127,7 @@ pub fn Treatment.valued(
   claim if field.surrendered == 0 { result.value == 0 }
 
   claim result.value.units == @cents_due(table, history, field.surrendered, field.original)
+  claim result.shows_working(self, table, history, field)
 
   surrendered_cost = field.surrendered_share(@cost)
   steps = history.steps_since(@applied_on, table.used_up_by)
