@@ -1,7 +1,7 @@
 // A field's cropping history, and the value of the crop that's still growing in it.
 import json { Json }
 import time { Date }
-import ./amounts { Hectares, Money, TooLarge, is_nearest }
+import ./amounts { Hectares, Money, TooLarge, is_nearest, nearest }
 import ./names { Name }
 
 // Each cut of a crop such as grass is a harvest of its own.
@@ -20,13 +20,18 @@ pub data StandingCrop is Json {
 
 pub data CropItem is Json { crop: Text, per_hectare: Money, value: Money }
 
+// The rule for a crop's value, as the claims state it. A tonne is 1,000 units, a hectare 10,000.
+pub spec fn CropItem.is_value_of(self, standing: StandingCrop, surrendered: Hectares) -> Bool {
+  sale = nearest(standing.price_per_tonne.units * standing.tonnes_per_hectare.units, 1000)
+  @crop == standing.crop
+    and @per_hectare.units == max(sale - standing.costs_to_come_per_hectare.units, 0)
+    and is_nearest(@value.units, @per_hectare.units * surrendered.units, 10_000)
+}
+
 // The tenant gets what the crop would have sold for, less the costs still to come. A crop that
 // isn't worth finishing earns nothing, and costs the tenant nothing.
 pub fn StandingCrop.valued(self, surrendered: Hectares) -> CropItem fails TooLarge {
-  claim if succeeds {
-    is_nearest(result.value.units, result.per_hectare.units * surrendered.units, 10_000)
-  }
-
+  claim if succeeds { result.is_value_of(self, surrendered) }
   claim if succeeds and surrendered == 0 { result.value == 0 }
 
   sale = @price_per_tonne.mul(@tonnes_per_hectare, :half_up) else fail TooLarge {}

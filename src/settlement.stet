@@ -59,6 +59,16 @@ pub fn settle(lease: Tenancy) -> Settlement fails Problem | TooLarge {
     every i, field in lease.fields { result.fields[i].pays_for_treatments(lease, field) }
   }
 
+  claim if succeeds {
+    every i, field in lease.fields { result.fields[i].pays_for_crop(field) }
+  }
+
+  // What's paid is shown under the right day and the right field's name.
+  claim if succeeds {
+    result.taken_back_on == lease.taken_back_on
+      and every i, field in lease.fields { result.fields[i].name == field.name }
+  }
+
   // The tenant never gets back more rent than was prepaid, and pays none if no land is left.
   claim if succeeds {
     result.fields.sum(field => field.rent_refund) <= lease.prepaid_rent.sum(paid => paid.amount)
@@ -166,6 +176,12 @@ pub spec fn FieldSettlement.adds_up(self) -> Bool {
     and @totals.due_to_tenant == @totals.credits - @totals.deductions
 }
 
+// A field's standing crop is paid for at its value, and no crop is paid for if there was none.
+pub spec fn FieldSettlement.pays_for_crop(self, field: Field) -> Bool {
+  standing = field.standing_crop else return @standing_crop is none
+  @standing_crop is some(item) and item.is_value_of(standing, field.surrendered)
+}
+
 // No treatment earns more than it cost, or anything without a consent that it needed. Each earns
 // just what its table gives, for its own field's history and area, and shows how.
 pub spec fn FieldSettlement.pays_for_treatments(self, lease: Tenancy, field: Field) -> Bool {
@@ -201,7 +217,7 @@ fn settle_field(lease: Tenancy, field: Field, rent_refund: Money) -> FieldSettle
   proved require lease.can_settle(field)
 
   claim if succeeds {
-    result.adds_up() and result.pays_for_treatments(lease, field)
+    result.adds_up() and result.pays_for_treatments(lease, field) and result.pays_for_crop(field)
   }
 
   claim if succeeds { result.rent_refund == rent_refund }
