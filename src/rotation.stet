@@ -1,7 +1,7 @@
 // Finds the rotation promises that were broken in a field, and what each breach costs the tenant.
 import json { Json }
 import time { Date, Year }
-import ./amounts { Hectares, Money, TooLarge }
+import ./amounts { Hectares, Money, TooLarge, is_nearest }
 import ./crops { Harvest }
 import ./names { Name }
 
@@ -39,9 +39,51 @@ pub fn Promise.covers(self, field_name: Str) -> Bool {
   if @fields is some(listed) { listed.has(field_name) } else { true }
 }
 
+// The rule for a breach, as the claims state it. `grown` includes the standing crop.
+pub spec fn Promise.is_broken_in(
+  self,
+  year: Int,
+  grown: [Harvest],
+  lease_began_on: Date,
+  taken_back_on: Date,
+) -> Bool {
+  opaque
+  dates = grown.filter(harvest => @is_about(harvest.crop)).map(harvest => harvest.date)
+  match @rule {
+    :at_most(limit) => limit.is_exceeded_in(year, dates, lease_began_on)
+    :grow_in(season) => year == season.year
+      and year < taken_back_on.year
+      and every date in dates { date.year != year }
+  }
+}
+
+spec fn Promise.is_about(self, crop: Str) -> Bool {
+  @crops.any(listed => names.key(listed) == names.key(crop))
+}
+
+pub spec fn Breach.is_charged_under(self, promise: Promise, surrendered: Hectares) -> Bool {
+  @promise == promise.name
+    and is_nearest(
+      @deduction.units,
+      promise.deduction_per_hectare.units * surrendered.units,
+      10_000,
+    )
+}
+
 pub fn Promise.breaches(self, cropping: Cropping, surrendered: Hectares) -> List<Breach>
     fails TooLarge {
   claim if succeeds and surrendered == 0 { result.all(breach => breach.deduction == 0) }
+  claim if succeeds {
+    result.all(breach => breach.is_charged_under(self, surrendered))
+  }
+
+  claim if succeeds { is_rising(result.map(breach => breach.year)) }
+  claim if succeeds {
+    every year: Int {
+      result.any(breach => breach.year == year)
+        == @is_broken_in(year, cropping.harvests, cropping.lease_began_on, cropping.taken_back_on)
+    }
+  }
 
   @broken_years(cropping).map(year => Breach {
     promise: @name,
@@ -50,12 +92,24 @@ pub fn Promise.breaches(self, cropping: Cropping, surrendered: Hectares) -> List
   })
 }
 
-// Returns each year once, in order.
 fn Promise.broken_years(self, cropping: Cropping) -> List<Int> {
+  claim is_rising(result)
+  claim every year: Int {
+    result.has(year)
+      == @is_broken_in(year, cropping.harvests, cropping.lease_began_on, cropping.taken_back_on)
+  }
+
   keys = Set.of(@crops.map(crop => names.key(crop)))
   dates = cropping.harvests
     .filter(harvest => keys.has(names.key(harvest.crop)))
     .map(harvest => harvest.date)
+
+  prove every harvest in cropping.harvests {
+    keys.has(names.key(harvest.crop)) == @is_about(harvest.crop)
+  }
+
+  prove dates
+    == cropping.harvests.filter(harvest => @is_about(harvest.crop)).map(harvest => harvest.date)
 
   match @rule {
     :at_most(limit) => limit.exceeded_years(dates, cropping.lease_began_on)
@@ -67,17 +121,85 @@ fn Promise.broken_years(self, cropping: Cropping) -> List<Int> {
   }
 }
 
+// The rule for a limit, as the claims state it: the tenant took one of these harvests in `year`,
+// and too many of the years that end with it had one.
+spec fn Limit.is_exceeded_in(self, year: Int, dates: [Date], lease_began_on: Date) -> Bool {
+  dates.any(date => date.year == year and date >= lease_began_on)
+    and range_list(year + 1 - @in_years, year + 1).count(y => dates.any(date => date.year == y))
+      > @times
+}
+
 // Harvests from before the lease count toward the limit, but aren't the tenant's breaches.
 fn Limit.exceeded_years(self, dates: [Date], lease_began_on: Date) -> List<Int> {
+  claim every year: Int {
+    result.has(year) == @is_exceeded_in(year, dates, lease_began_on)
+  }
+
+  claim is_rising(result)
+
   tenants_years = Set.of(dates.filter(date => date >= lease_began_on).map(date => date.year))
   var years = dates.map(date => date.year).sorted()
   years.dedup()
 
   var exceeded = List<Int>()
   for i, year in years {
+    invariant is_rising(exceeded)
+    invariant every y: Int {
+      exceeded.has(y)
+        == (years[..i].any(done => done == y) and @is_exceeded_in(y, dates, lease_began_on))
+    }
+
     is_one_too_many = i >= @times and year - years[i - @times] < @in_years
+    prove (is_one_too_many and tenants_years.has(year))
+        == @is_exceeded_in(year, dates, lease_began_on) by {
+      years_are_counted_once(dates, years, year + 1 - @in_years, year + 1)
+      window_holds(years, i, @times, year + 1 - @in_years)
+    }
+
     if is_one_too_many and tenants_years.has(year) { exceeded.push(year) }
   }
 
   exceeded
+}
+
+pub spec fn is_rising(years: [Int]) -> Bool {
+  every j in 0..years.size {
+    every i in 0..j { years[i] < years[j] }
+  }
+}
+
+// Counting the years that had a harvest is the same as counting in a list that has each once.
+proof fn years_are_counted_once(dates: [Date], years: [Int], from: Int, to: Int) {
+  require is_rising(years)
+  require every date in dates { years.has(date.year) }
+  require every year in years { dates.any(date => date.year == year) }
+  decreases to - from
+
+  claim range_list(from, to).count(y => dates.any(date => date.year == y))
+    == years.count(y => from <= y < to)
+
+  if from < to {
+    years_are_counted_once(dates, years, from, to - 1)
+    prove years.count(y => y == to - 1) == if years.has(to - 1) { 1 } else { 0 }
+    prove years.count(y => from <= y < to)
+      == years.count(y => from <= y < to - 1) + years.count(y => y == to - 1)
+  }
+}
+
+// More than `times` of the years are from `from` to `years[i]` just if the one `times` back is.
+proof fn window_holds(years: [Int], i: Int, times: Int, from: Int) {
+  require is_rising(years), 0 <= i < years.size, times >= 0
+
+  claim (years.count(y => from <= y < years[i] + 1) > times)
+    == (i >= times and years[i - times] >= from)
+
+  spec to = years[i] + 1
+  prove years[i + 1..].count(y => from <= y < to) == 0
+  if i >= times {
+    if years[i - times] >= from {
+      prove years[i - times..i + 1].count(y => from <= y < to) == times + 1
+    } else {
+      prove years[..i - times + 1].count(y => from <= y < to) == 0
+    }
+  }
 }
