@@ -40,6 +40,9 @@ pub data Totals is Json {
 pub fn settle(lease: Tenancy) -> Settlement fails Problem | TooLarge {
   claim never panics
 
+  // A tenancy that makes sense is only ever refused for its size, and no other is settled.
+  claim (fails Problem) == not lease.makes_sense()
+
   // No land appears or vanishes, in any field or over the farm.
   claim if succeeds {
     result.fields.size == lease.fields.size and every i, field in lease.fields {

@@ -84,8 +84,39 @@ PromiseProblem is Shown {
   }
 }
 
+// What a tenancy has to meet to be settled, as the claims state it.
+pub spec fn Tenancy.makes_sense(self) -> Bool {
+  @first_day <= @taken_back_on <= @last_day
+    and @prepaid_rent.all(paid => @first_day <= paid.first_day and paid.last_day <= @last_day)
+    and @fields.any(field => field.surrendered > 0)
+    and @fields.all_distinct(field => names.key(field.name))
+    and @fields.all(field => @allows_field(field))
+    and @has_sound_promises()
+}
+
+spec fn Tenancy.allows_field(self, field: Field) -> Bool {
+  @can_settle(field)
+    and field.harvests.all(harvest => harvest.date <= @taken_back_on)
+    and if field.standing_crop is some(crop) { @taken_back_on <= crop.harvest_due } else { true }
+}
+
+spec fn Tenancy.has_sound_promises(self) -> Bool {
+  @promises.all_distinct(promise => names.key(promise.name))
+    and @promises.all(promise => @allows_promise(promise))
+}
+
+spec fn Tenancy.allows_promise(self, promise: Promise) -> Bool {
+  if promise.rule is :grow_in(season) {
+    if season.year < @first_day.year or season.year > @last_day.year { return false }
+  }
+
+  listed = promise.fields else return true
+  every name in listed { @fields.any(field => field.name == name) }
+}
+
 // Fails with the first problem that it finds.
 pub fn Tenancy.validate(self) fails Problem {
+  claim succeeds == @makes_sense()
   claim if succeeds {
     every field in @fields { @can_settle(field) }
   }
@@ -99,7 +130,14 @@ pub fn Tenancy.validate(self) fails Problem {
 
   // A field that's listed twice would be paid for twice.
   var seen = Set<Text>()
-  for field in @fields {
+  for i, field in @fields {
+    invariant every key in seen {
+      any k in 0..i { names.key(@fields[k].name) == key }
+    }
+
+    invariant every k in 0..i { seen.has(names.key(@fields[k].name)) }
+    invariant @fields[..i].all_distinct(done => names.key(done.name))
+
     if not seen.add(names.key(field.name)) { fail :in_field(field.name, :repeated_name) }
     if @problem_in(field) is some(problem) { fail :in_field(field.name, problem) }
   }
@@ -109,9 +147,18 @@ pub fn Tenancy.validate(self) fails Problem {
 }
 
 fn Tenancy.validate_promises(self) fails Problem {
+  claim succeeds == @has_sound_promises()
+
   field_names = Set.of(@fields.map(field => Text(field.name)))
   var seen = Set<Text>()
-  for promise in @promises {
+  for i, promise in @promises {
+    invariant every key in seen {
+      any k in 0..i { names.key(@promises[k].name) == key }
+    }
+
+    invariant every k in 0..i { seen.has(names.key(@promises[k].name)) }
+    invariant @promises[..i].all_distinct(done => names.key(done.name))
+
     if not seen.add(names.key(promise.name)) { fail :in_promise(promise.name, :repeated_name) }
     if promise.rule is :grow_in(season) and not (@first_day.year <= season.year <= @last_day.year) {
       fail :in_promise(promise.name, :year_outside_lease)
@@ -135,7 +182,7 @@ pub spec fn Tenancy.can_settle(self, field: Field) -> Bool {
 }
 
 fn Tenancy.problem_in(self, field: Field) -> FieldProblem? {
-  claim if result is none { @can_settle(field) }
+  claim (result is none) == @allows_field(field)
 
   if field.hectares == 0 { return :no_area }
   if field.surrendered > field.hectares { return :surrenders_too_much }
