@@ -8,7 +8,7 @@ import ./amounts { Balance, Money, TooLarge }
 import ./crops { CropItem, Harvest }
 import ./land { Division }
 import ./rent { PrepaidRent, YearlyRent }
-import ./rotation { Breach, Cropping }
+import ./rotation { Breach, Cropping, Promise }
 import ./tenancy { Field, Problem, Tenancy }
 import ./treatments { History, Treatment, TreatmentItem }
 
@@ -64,6 +64,10 @@ pub fn settle(lease: Tenancy) -> Settlement fails Problem | TooLarge {
 
   claim if succeeds {
     every i, field in lease.fields { result.fields[i].pays_for_crop(field) }
+  }
+
+  claim if succeeds {
+    every i, field in lease.fields { are_breaches_of(result.fields[i].breaches, lease, field) }
   }
 
   // What's paid is shown under the right day and the right field's name.
@@ -215,14 +219,63 @@ pub spec fn history_of(lease: Tenancy, field: Field) -> History {
   }
 }
 
+// Each broken promise is charged at its rate, once for each year, and nothing else is charged.
+pub spec fn are_breaches_of(breaches: [Breach], lease: Tenancy, field: Field) -> Bool {
+  opaque
+  charges_only_breaches(breaches, lease, field, lease.promises)
+    and misses_no_breach(breaches, lease, field, lease.promises)
+    and breaches.all_distinct(breach => (breach.promise, breach.year))
+}
+
+spec fn charges_only_breaches(
+  breaches: [Breach],
+  lease: Tenancy,
+  field: Field,
+  promises: [Promise],
+) -> Bool {
+  every breach in breaches {
+    any promise in promises {
+      is_broken(lease, field, promise, breach.year)
+        and breach.is_charged_under(promise, field.surrendered)
+    }
+  }
+}
+
+spec fn misses_no_breach(
+  breaches: [Breach],
+  lease: Tenancy,
+  field: Field,
+  promises: [Promise],
+) -> Bool {
+  every promise in promises {
+    every year: Int {
+      if is_broken(lease, field, promise, year) {
+        any breach in breaches { breach.promise == promise.name and breach.year == year }
+      }
+    }
+  }
+}
+
+spec fn is_broken(lease: Tenancy, field: Field, promise: Promise, year: Int) -> Bool {
+  is_covered = if promise.fields is some(listed) { listed.has(field.name) } else { true }
+  is_covered and promise.is_broken_in(year, grown_in(field), lease.first_day, lease.taken_back_on)
+}
+
+// The standing crop counts as grown on the day that it's due.
+spec fn grown_in(field: Field) -> [Harvest] {
+  standing = field.standing_crop else return field.harvests
+  field.harvests + [Harvest { crop: standing.crop, date: standing.harvest_due }]
+}
+
 fn settle_field(lease: Tenancy, field: Field, rent_refund: Money) -> FieldSettlement
     fails TooLarge {
-  proved require lease.can_settle(field)
+  proved require lease.can_settle(field) and lease.has_sound_promises()
 
   claim if succeeds {
     result.adds_up() and result.pays_for_treatments(lease, field) and result.pays_for_crop(field)
   }
 
+  claim if succeeds { are_breaches_of(result.breaches, lease, field) }
   claim if succeeds { result.rent_refund == rent_refund }
   claim if succeeds and field.surrendered == 0 and rent_refund == 0 {
     result.totals.credits == 0 and result.totals.deductions == 0
@@ -273,6 +326,9 @@ fn value_treatment(lease: Tenancy, field: Field, treatment: Treatment) -> Treatm
 }
 
 fn find_breaches(lease: Tenancy, field: Field) -> List<Breach> fails TooLarge {
+  proved require lease.has_sound_promises()
+
+  claim if succeeds { are_breaches_of(result, lease, field) }
   claim if succeeds and field.surrendered == 0 { result.all(breach => breach.deduction == 0) }
 
   // The tenant chose to sow the standing crop and is paid for it, so it counts as grown.
@@ -287,8 +343,14 @@ fn find_breaches(lease: Tenancy, field: Field) -> List<Breach> fails TooLarge {
     taken_back_on: lease.taken_back_on,
   }
 
+  prove cropping.harvests == grown_in(field)
+
   var breaches = List<Breach>()
-  for promise in lease.promises {
+  for i, promise in lease.promises {
+    invariant charges_only_breaches(breaches, lease, field, lease.promises[..i])
+    invariant misses_no_breach(breaches, lease, field, lease.promises[..i])
+    invariant breaches.all_distinct(breach => (breach.promise, breach.year))
+
     if promise.covers(field.name) {
       breaches.append(promise.breaches(cropping, field.surrendered))
     }

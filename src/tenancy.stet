@@ -100,7 +100,7 @@ spec fn Tenancy.allows_field(self, field: Field) -> Bool {
     and if field.standing_crop is some(crop) { @taken_back_on <= crop.harvest_due } else { true }
 }
 
-spec fn Tenancy.has_sound_promises(self) -> Bool {
+pub spec fn Tenancy.has_sound_promises(self) -> Bool {
   @promises.all_distinct(promise => names.key(promise.name))
     and @promises.all(promise => @allows_promise(promise))
 }
