@@ -9,47 +9,62 @@ import ./settlement { settle }
 import ./tenancy { Field, Tenancy }
 import ./treatments { BenefitTable, Consent, Step, Treatment }
 
+// A farm's history is seven years long, and the land goes at the end of it.
+const last_half_year = 14
+
 type Crop = wheat | barley | beans
-type HalfYear = Int where 0 <= it <= 14  // From 2019-04-01 to 2026-04-01, when the land goes.
+type HalfYear = Int where 0 <= it <= last_half_year
 type Small = Int where 0 <= it <= 3
 
 data Work { kind: Step, when: HalfYear, cents: u32, has_consent: Bool }
+
+data Sown { crop: Crop, tonnes: Small, half_years_to_go: Small }
 
 data Plot {
   kept: u16,  // In square meters, as is `lost`.
   lost: u16,
   harvests: List<(Crop, HalfYear)>,
-  standing: (Crop, Small)?,  // With its yield in tonnes.
+  standing: Sown?,
   works: List<Work>,
 }
 
 data Terms {
+  delay: Small,  // The half years from 2019-04-01 to the start of the history.
   rent: u32,
   prepaid: u32,
   times: Small,
   spare_years: Small,
-  year: Small,
+  years_ago: Small,  // When a cereal was promised.
   needs_consent: Bool,
 }
 
-fn date(when: HalfYear) -> Date {
-  day("2019-04-01").plus_months(6 * when) else panic("it's near")
+fn Terms.date(self, when: Int) -> Date {
+  day("2019-04-01").plus_months(6 * (@delay + when)) else panic("it's near")
 }
 
-fn field_for(plot: Plot, name: Str) -> Field {
-  consent = Consent { given_on: date(0), reference: "letter" }
+fn Terms.year(self, when: Int) -> Int { 2019 + (@delay + when) / 2 }
+
+// The lease began on 2020-10-01.
+fn Terms.is_in_lease(self, when: Int) -> Bool { @delay + when >= 3 }
+
+fn field_for(terms: Terms, plot: Plot, name: Str) -> Field {
+  consent = Consent { given_on: terms.date(0), reference: "letter" }
   Field {
     name,
     hectares: Area.units(Int(plot.kept) + plot.lost),
     surrendered: Area.units(plot.lost),
-    harvests: plot.harvests.map(((crop, when)) => Harvest { crop: crop.name, date: date(when) }),
-    standing_crop: plot.standing.map(((crop, tonnes)) => StandingCrop {
-      ..standing(crop.name),
-      tonnes_per_hectare: crops.Weight(tonnes),
+    harvests: plot.harvests.map(((crop, when)) => Harvest {
+      crop: crop.name,
+      date: terms.date(when),
+    }),
+    standing_crop: plot.standing.map(sown => StandingCrop {
+      ..standing(sown.crop.name),
+      harvest_due: terms.date(last_half_year + sown.half_years_to_go),
+      tonnes_per_hectare: crops.Weight(sown.tonnes),
     }),
     treatments: plot.works.map(work => Treatment {
       kind: work.kind.name,
-      applied_on: date(work.when),
+      applied_on: terms.date(work.when),
       cost: Balance.units(work.cents),
       consent: if work.has_consent { consent } else { none },
     }),
@@ -57,15 +72,20 @@ fn field_for(plot: Plot, name: Str) -> Field {
 }
 
 fn lease_for(terms: Terms, plots: [Plot]) -> Tenancy {
-  var lease = lease_of(List.filled_by(plots.size, i => field_for(plots[i], "Field {i}")))
+  var lease = lease_of(List.filled_by(plots.size, i => field_for(terms, plots[i], "Field {i}")))
+  year = terms.year(last_half_year)
+  lease.taken_back_on = terms.date(last_half_year)
   lease.yearly_rent = Balance.units(terms.rent)
-  lease.prepaid_rent = [paid("2026-01-01", "2026-12-31", Balance.units(terms.prepaid))]
+  lease.prepaid_rent = [paid("{year}-01-01", "{year}-12-31", Balance.units(terms.prepaid))]
   for step in Step.all {
     lease.tables[step.name] = BenefitTable { ..halving(step), needs_consent: terms.needs_consent }
   }
 
   limit = Limit { times: terms.times, in_years: terms.times + terms.spare_years + 1 }
-  lease.promises = [promise(:at_most(limit)), promise(:grow_in(Season { year: 2023 + terms.year }))]
+  lease.promises = [
+    promise(:at_most(limit)),
+    promise(:grow_in(Season { year: year - terms.years_ago })),
+  ]
   lease.promises[1].name = "Season"
   lease
 }
@@ -79,7 +99,7 @@ fn work_cents(terms: Terms, plot: Plot, work: Work) -> Int {
 
   var steps = 0
   if work.kind == :year {
-    while work.when + 2 * (steps + 1) <= 14 { steps += 1 }
+    while work.when + 2 * (steps + 1) <= last_half_year { steps += 1 }
   } else {
     for (_, when) in plot.harvests {
       if when > work.when { steps += 1 }
@@ -93,30 +113,51 @@ fn work_cents(terms: Terms, plot: Plot, work: Work) -> Int {
 }
 
 fn crop_cents(plot: Plot) -> Int {
-  (_, tonnes) = plot.standing else return 0
-  rounded(max(tonnes * 20_000 - 40_000, 0) * plot.lost, 10_000)
+  sown = plot.standing else return 0
+  rounded(max(sown.tonnes * 20_000 - 40_000, 0) * plot.lost, 10_000)
 }
 
-fn grew_cereal(plot: Plot, year: Int, since: HalfYear) -> Bool {
-  if year == 2026 and plot.standing is some((sown, _)) and sown != :beans { return true }
-  plot.harvests.any(((crop, when)) => crop != :beans and 2019 + when / 2 == year and when >= since)
+// The half years in `year` in which a cereal was harvested, or is due.
+fn cereals_in(terms: Terms, plot: Plot, year: Int) -> List<Int> {
+  var grown = plot.harvests.map(((crop, when)) => (crop, Int(when)))
+  if plot.standing is some(sown) {
+    grown.push((sown.crop, last_half_year + sown.half_years_to_go))
+  }
+
+  grown
+    .filter(((crop, when)) => crop != :beans and terms.year(when) == year)
+    .map(((_, when)) => when)
 }
 
 fn broken_years(terms: Terms, plot: Plot) -> List<Int> {
   var broken = List<Int>()
-  for year in 2019..=2026 {
+  for year in 2019..=2030 {
     var times = 0
     for back in 0..=terms.times + terms.spare_years {
-      if grew_cereal(plot, year - back, since: 0) { times += 1 }
+      if not cereals_in(terms, plot, year - back).is_empty() { times += 1 }
     }
 
-    // The lease began in the fourth half year.
-    if times > terms.times and grew_cereal(plot, year, since: 3) { broken.push(year) }
+    is_tenants = cereals_in(terms, plot, year).any(when => terms.is_in_lease(when))
+    if times > terms.times and is_tenants { broken.push(year) }
   }
 
-  promised = 2023 + terms.year
-  if promised < 2026 and not grew_cereal(plot, promised, since: 0) { broken.push(promised) }
+  promised = terms.year(last_half_year) - terms.years_ago
+  if terms.years_ago > 0 and cereals_in(terms, plot, promised).is_empty() { broken.push(promised) }
   broken
+}
+
+// Rounds each share down, and hands out the spare cents one by one to whoever is then owed most.
+fn refund_cents(refund: Int, plots: [Plot]) -> List<Int> {
+  lost = plots.sum(plot => plot.lost)
+  var shares = plots.map(plot => refund * plot.lost / lost)
+  while shares.sum() < refund {
+    owed = List.filled_by(plots.size, i => refund * plots[i].lost - shares[i] * lost)
+    first =
+      owed.find_where(amount => owed.all(other => other <= amount)) else panic("one is largest")
+    shares[first] += 1
+  }
+
+  shares
 }
 
 test "a settlement matches the model" (terms: Terms, drawn: List<Plot>) {
@@ -127,11 +168,12 @@ test "a settlement matches the model" (terms: Terms, drawn: List<Plot>) {
 
   settled = settle(lease_for(terms, plots))
   all = lost + plots.sum(plot => plot.kept)
-  unused_days = day("2026-04-01").through(day("2026-12-31")).size
+  unused_days = terms.date(last_half_year).through(day("{terms.year(last_half_year)}-12-31")).size
   unused = rounded(terms.prepaid * unused_days, 365)
   refund = rounded(unused * lost, all)
   expect settled.yearly_rent.after.units == terms.rent - rounded(terms.rent * lost, all)
   expect settled.prepaid_rent.carried_forward.units == unused - refund
+  expect settled.fields.map(field => field.rent_refund.units) == refund_cents(refund, plots)
 
   var due = refund
   for i, plot in plots {
