@@ -8,6 +8,7 @@ const small = """
 
 const hill_farm: Str = embed "../examples/hill-farm.json"
 const hill_farm_statement: Str = embed "../examples/hill-farm.txt"
+const hill_farm_settled: Str = embed "../examples/hill-farm-settled.json"
 
 fn with_tool(scene: fn()) {
   scenarios.run(main, autostart: false, files: [("small.json", small)], scene)
@@ -32,6 +33,15 @@ test "the example, which has every kind of item, gives its statement" with scena
   })
 }
 
+test "the example gives its JSON, which reads back as the library's settlement" with scenarios {
+  with_tool(() => {
+    expect run_command("--json", input: hill_farm) == CommandResult { stdout: hill_farm_settled }
+  })
+
+  expect json.decode_strict<settlement.Settlement>(hill_farm_settled)
+    == settlement.settle(json.decode_strict<Tenancy>(hill_farm))
+}
+
 test "a mistake in the tenancy is named, and nothing is settled" with scenarios {
   with_tool(() => {
     expect run_command("", input: small.replace("2.5", "11"))
@@ -42,6 +52,87 @@ test "a mistake in the tenancy is named, and nothing is settled" with scenarios 
       == refusal(`"yearly_rent": must have at most 2 digits after the point`)
     expect run_command("", input: small.replace("surrendered", "surendered"))
       == refusal(`"fields[0]": line 2: surendered isn't allowed here. Did you mean surrendered?`)
+  })
+}
+
+// Expects the example to be refused once `from` is replaced with `to`.
+fn expect_refused(from: Str, to: Str, message: Str) {
+  expect run_command("", input: hill_farm.replace(from, to)) == refusal(message)
+}
+
+test "each problem is put in the agent's words" with scenarios {
+  with_tool(() => {
+    expect_refused("2026-04-01", "2031-04-01", "taken_back_on must be from first_day to last_day")
+    expect_refused(
+      "2026-09-30",
+      "2031-09-30",
+      "rent is prepaid for days that are outside the lease",
+    )
+    expect_refused("Home Field", "long acre", `field "long acre": another field has the same name`)
+    expect_refused(`"hectares": 20`, `"hectares": 0`, `field "Home Field": it has no area`)
+    expect_refused(
+      "2025-06-10",
+      "2026-06-10",
+      `field "Brook Meadow": the harvest of 2026-06-10 is after taken_back_on`,
+    )
+    expect_refused(
+      "2026-08-15",
+      "2025-08-15",
+      `field "Long Acre": the standing crop is due on 2025-08-15, which is before taken_back_on`,
+    )
+    expect_refused(
+      "2024-10-02",
+      "2026-10-02",
+      `field "Brook Meadow": the treatment of 2026-10-02 is after taken_back_on`,
+    )
+    expect_refused(`"lime":`, `"marl":`, `field "Long Acre": there's no table for "lime"`)
+    expect_refused(
+      "No third cereal in a row",
+      "CLOVER IN 2025",
+      `promise "Clover in 2025": another promise has the same name`,
+    )
+    expect_refused(
+      `["Brook Meadow"]`,
+      `["Brook"]`,
+      `promise "Clover in 2025": there's no field named "Brook"`,
+    )
+    expect_refused(
+      `"year": 2025`,
+      `"year": 2031`,
+      `promise "Clover in 2025": its year is outside the lease`,
+    )
+    expect_refused(": 75", ": 90000000000000000", "an amount or an area is too large to work with")
+    expect run_command("", input: small.replace("2.5", "0"))
+      == refusal("no land is surrendered, so there's nothing to settle")
+  })
+}
+
+test "a consent has to be recorded in full, and a table can't be overridden" with scenarios {
+  with_tool(() => {
+    consent = "fields[0].treatments[2].consent"
+    expect_refused("Owner's letter", " ", "\"{consent}.reference\": can't be blank")
+    expect_refused(`"given_on": "2022-06-01", `, "", "\"{consent}.given_on\": is needed")
+    expect_refused(`"phosphate":`, `"drainage":`, `"tables.*, line 19": appears twice`)
+  })
+}
+
+test "a value that breaks its own rule is refused" with scenarios {
+  with_tool(() => {
+    crop = "fields[0].standing_crop"
+    expect_refused("1800", "-1800", `"fields[0].treatments[0].cost": can't be negative`)
+    expect_refused("8.2", "-8.2", "\"{crop}.tonnes_per_hectare\": can't be negative")
+    expect_refused(
+      "8.2",
+      "8.2001",
+      "\"{crop}.tonnes_per_hectare\": must have at most 3 digits after the point",
+    )
+    expect_refused(
+      "3.5",
+      "3.50001",
+      `"fields[1].surrendered": must have at most 4 digits after the point`,
+    )
+    expect_refused(`["clover"]`, "[]", `"promises[1].crops": can't be empty`)
+    expect_refused("Home Field", " ", `"fields[2].name": can't be blank`)
   })
 }
 

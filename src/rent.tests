@@ -16,3 +16,9 @@ test "a period that ends before it starts is refused" {
   backward = `{"first_day": "2026-04-02", "last_day": "2026-04-01", "amount": 1}`
   expect json.try_decode<Prepayment>(backward) is none
 }
+
+test "a period can be a single day" {
+  one_day =
+    json.decode<Prepayment>(`{"first_day": "2026-04-01", "last_day": "2026-04-01", "amount": 1}`)
+  expect one_day.unused_from(day("2026-04-01")) == 1 and one_day.unused_from(day("2026-04-02")) == 0
+}

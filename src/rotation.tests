@@ -62,6 +62,8 @@ test "a promise to grow a crop is broken only once its year is over" {
 test "a limit that could never be broken is refused, since its numbers may be swapped" {
   expect json.try_decode<Rule>(`{"type": "at_most", "times": 2, "in_years": 3}`) == at_most(2, 3)
   expect json.try_decode<Rule>(`{"type": "at_most", "times": 3, "in_years": 2}`) is none
+  expect json.try_decode<Rule>(`{"type": "at_most", "times": 3, "in_years": 3}`) is none
+  expect json.try_decode<Rule>(`{"type": "at_most", "times": -1, "in_years": 3}`) is none
 }
 
 test "a promise's list of fields can't be empty" {
