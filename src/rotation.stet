@@ -143,6 +143,7 @@ fn Limit.exceeded_years(self, dates: [Date], lease_began_on: Date) -> List<Int> 
 
   var exceeded = List<Int>()
   for i, year in years {
+    // The years are taken in order, so those that are kept stay in order.
     invariant is_rising(exceeded)
     invariant every y: Int {
       exceeded.has(y)
@@ -181,8 +182,6 @@ proof fn years_are_counted_once(dates: [Date], years: [Int], from: Int, to: Int)
   if from < to {
     years_are_counted_once(dates, years, from, to - 1)
     prove years.count(y => y == to - 1) == if years.has(to - 1) { 1 } else { 0 }
-    prove years.count(y => from <= y < to)
-      == years.count(y => from <= y < to - 1) + years.count(y => y == to - 1)
   }
 }
 
@@ -194,11 +193,12 @@ proof fn window_holds(years: [Int], i: Int, times: Int, from: Int) {
     == (i >= times and years[i - times] >= from)
 
   spec to = years[i] + 1
-  prove years[i + 1..].count(y => from <= y < to) == 0
   if i >= times {
     if years[i - times] >= from {
+      // That year and each one up to `years[i]` are in the window.
       prove years[i - times..i + 1].count(y => from <= y < to) == times + 1
     } else {
+      // That year and each one before it are too early, which leaves at most `times`.
       prove years[..i - times + 1].count(y => from <= y < to) == 0
     }
   }

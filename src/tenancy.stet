@@ -156,9 +156,6 @@ fn Tenancy.validate_promises(self) fails Problem {
       any k in 0..i { names.key(@promises[k].name) == key }
     }
 
-    invariant every k in 0..i { seen.has(names.key(@promises[k].name)) }
-    invariant @promises[..i].all_distinct(done => names.key(done.name))
-
     if not seen.add(names.key(promise.name)) { fail :in_promise(promise.name, :repeated_name) }
     if promise.rule is :grow_in(season) and not (@first_day.year <= season.year <= @last_day.year) {
       fail :in_promise(promise.name, :year_outside_lease)
