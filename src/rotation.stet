@@ -48,6 +48,11 @@ pub spec fn Promise.is_broken_in(
   taken_back_on: Date,
 ) -> Bool {
   opaque
+
+  claim if result and year >= taken_back_on.year {
+    any harvest in grown { harvest.date.year == year }
+  }
+
   dates = grown.filter(harvest => @is_about(harvest.crop)).map(harvest => harvest.date)
   match @rule {
     :at_most(limit) => limit.is_exceeded_in(year, dates, lease_began_on)

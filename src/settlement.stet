@@ -389,3 +389,17 @@ pub proof fn another_harvest_raises_no_value(
     cents_due(after, after.fields[i], treatment) <= cents_due(before, before.fields[i], treatment)
   }
 }
+
+// Whatever the promises say, the tenant isn't charged for a year that ended before the lease began,
+// or for one that isn't over unless the tenant has a crop of that year.
+pub proof fn no_year_is_charged_unfairly(lease: Tenancy, i: Int) {
+  require 0 <= i < lease.fields.size
+
+  claim if settle(lease) returns settled {
+    every breach in settled.fields[i].breaches {
+      breach.year >= lease.first_day.year
+        and (breach.year < lease.taken_back_on.year
+          or any crop in grown_in(lease.fields[i]) { crop.date.year == breach.year })
+    }
+  }
+}
