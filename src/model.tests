@@ -1,11 +1,13 @@
 // Compares whole settlements with a slow model, which counts days and years one by one and calls
 // nothing of the library's. Values come from small sets, so that dates and crops often coincide.
+import json
 import time { Date }
 import ./amounts { Area, Balance }
 import ./crops { Harvest, StandingCrop }
 import ./rotation { Limit, Rule, Season }
 import ./samples { day, halving, lease_of, paid, promise, standing }
 import ./settlement { settle }
+import ./statement
 import ./tenancy { Field, Tenancy }
 import ./treatments { BenefitTable, Consent, Step, Treatment }
 
@@ -190,4 +192,38 @@ test "a settlement matches the model" (terms: Terms, drawn: List<Plot>) {
   }
 
   expect settled.totals.due_to_tenant.units == due
+}
+
+// The amounts at the ends of a paragraph's lines, below its heading.
+fn printed_amounts(paragraph: Str) -> List<Balance> {
+  paragraph.lines()[1..].map(line => {
+    amount = line.words().last() else panic("no line is blank")
+    json.decode<Balance>(amount.replace(",", ""))
+  })
+}
+
+test "the statement's lines add up to each balance, and those to the payment" (
+  terms: Terms,
+  drawn: List<Plot>,
+) {
+  plots = drawn.filter(plot => plot.kept > 0 or plot.lost > 0)
+  if plots.all(plot => plot.lost == 0) { return }
+
+  settled = settle(lease_for(terms, plots))
+  paragraphs = statement.text(settled).split_text("\n\n").list()
+  for i, plot in plots {
+    printed = printed_amounts(paragraphs[1 + i])
+    if plot.lost == 0 {
+      expect printed == []
+    } else {
+      expect printed.last() == settled.fields[i].totals.due_to_tenant
+      expect printed.last() == printed[..printed.size - 1].sum()
+    }
+  }
+
+  totals = settled.totals
+  summary = paragraphs[1 + plots.size]
+  expect printed_amounts(summary)
+    == [totals.credits, -totals.deductions, totals.due_to_tenant.abs()]
+  expect summary.contains("The tenant pays the owner") == (totals.due_to_tenant < 0)
 }

@@ -1,12 +1,30 @@
 import ./rotation { Season }
-import ./samples { lease_of, promise, top_field }
+import ./samples { lease_of, promise, top_field, treatment }
 import ./tenancy { Field }
+import ./treatments { BenefitTable }
 
 test "the statement says when it's the tenant who pays" {
   var lease = lease_of([top_field()])
   lease.promises = [promise(:grow_in(Season { year: 2025 }))]
   lines = text(settlement.settle(lease)).lines().map(line => line.words().list().join(" "))
   expect lines.has("Balance -800.00") and lines.has("The tenant pays the owner 800.00")
+}
+
+test "a percentage is shown in full, beside the cost on the surrendered land" {
+  limed = Field {
+    ..top_field(),
+    surrendered: 5,
+    treatments: [treatment("lime", "2025-09-01", 600)],
+  }
+
+  var lease = lease_of([limed])
+  lease.tables["lime"] = BenefitTable {
+    needs_consent: false,
+    used_up_by: :year,
+    percent_left: [33.33],
+  }
+
+  expect text(settlement.settle(lease)).contains("lime, 2025-09-01: 33.33% of 300.00 after 0 years")
 }
 
 test "a name can't add a line to the statement" {
