@@ -6,6 +6,7 @@ SPEC.md is a short brief, so these were decided without the owner.
 - **How is a standing crop valued?** At what it's expected to sell for, less the costs still to come, and not at what the tenant has spent on it.
 - **Does a standing crop use up a treatment?** The tenant is paid for that crop, so paying in full for the fertilizer under it may pay twice. Each agreed table says whether it counts.
 - **Does consent count if it was given after the work?** It does, since the spec only asks that it's recorded.
+- **Can a crop that's due after the lease would have ended break a promise?** It can. The tenant sowed it and is paid for it, so its year is charged like any other.
 - **Can the tenant end up owing money?** Yes. Deductions aren't capped at the compensation.
 
 ## Rules that must always hold
@@ -28,6 +29,7 @@ SPEC.md is a short brief, so these were decided without the owner.
 - For promises, a crop belongs to the calendar year of its harvest, and the standing crop counts as grown in the year that it's due. A year with no harvest listed had no crop.
 - Harvests from before the lease count toward an `at_most` limit, but are never charged.
 - A `grow_in` promise isn't broken if the land is taken back before its year is over.
+- A `grow_in` promise for the lease's first year is kept by any harvest of that year, even one from before the lease. With no such harvest it's broken, however little of that year the lease covered.
 - Crop names match whatever their case and outer spaces. A treatment's `kind` and a promise's `fields` have to be spelled exactly.
 - A field that's kept whole is in the JSON with its items at zero, and is one line of the statement.
 - A tenancy is refused, with the first problem found, if:

@@ -59,6 +59,11 @@ test "a promise to grow a crop is broken only once its year is over" {
   expect broken(:grow_in(Season { year: each(2026, 2030) }), []) == []
 }
 
+test "a harvest from before the lease keeps a promise for the lease's first year" {
+  expect broken(:grow_in(Season { year: 2020 }), wheat_in([2020])) == []
+  expect broken(:grow_in(Season { year: 2020 }), []) == [2020]
+}
+
 test "a limit that could never be broken is refused, since its numbers may be swapped" {
   expect json.try_decode<Rule>(`{"type": "at_most", "times": 2, "in_years": 3}`) == at_most(2, 3)
   expect json.try_decode<Rule>(`{"type": "at_most", "times": 3, "in_years": 2}`) is none

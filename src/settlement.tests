@@ -95,6 +95,14 @@ test "a standing crop counts in the year that it's due, and not the year that th
   expect autumn_breaches(barley_cut_on: "2025-07-20") == []
 }
 
+test "a standing crop that's due after the lease's last year can still break a promise" {
+  wheat = StandingCrop { ..standing("wheat"), harvest_due: day("2027-08-15") }
+  var lease = lease_of([Field { ..top_field(), standing_crop: wheat }])
+  lease.last_day = day("2026-12-31")
+  lease.promises = [promise(:at_most(Limit { times: 0, in_years: 1 }))]
+  expect settle(lease).fields[0].breaches.map(breach => breach.year) == [2027]
+}
+
 test "the credits less the deductions are due to the tenant, and a kept field adds nothing" {
   top = Field {
     ..top_field(),

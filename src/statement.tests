@@ -10,6 +10,10 @@ test "the statement says when it's the tenant who pays" {
   expect lines.has("Balance -800.00") and lines.has("The tenant pays the owner 800.00")
 }
 
+test "the tenant isn't told to pay when nothing is owed" {
+  expect text(settlement.settle(lease_of([top_field()]))).contains("The owner pays the tenant")
+}
+
 test "a percentage is shown in full, beside the cost on the surrendered land" {
   limed = Field {
     ..top_field(),
