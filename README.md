@@ -8,7 +8,7 @@ A library that settles a farm tenancy when fields are taken back early, and a sm
     tmp/farm-lease examples/hill-farm.json          # a statement for people
     tmp/farm-lease --json examples/hill-farm.json   # the same settlement as JSON
 
-[examples/hill-farm.json](examples/hill-farm.json) uses every kind of input, and [examples/hill-farm.txt](examples/hill-farm.txt) is its statement. With no file, the command reads standard input. It exits with 1 if the tenancy is refused, 2 for a wrong option or a file that can't be read, and 3 if the settlement couldn't all be written, as to a full disk or a closed pipe.
+[examples/hill-farm.json](examples/hill-farm.json) uses every kind of input, and [examples/hill-farm.txt](examples/hill-farm.txt) is its statement. [examples/hill-farm-settled.json](examples/hill-farm-settled.json) is what `--json` prints for it. With no file, the command reads standard input. It exits with 1 if the tenancy is refused, 2 for a wrong option or a file that can't be read, and 3 if the settlement couldn't all be written, as to a full disk or a closed pipe.
 
 ## The library
 
@@ -58,12 +58,22 @@ The names are the same in JSON and in the library. Money has up to two decimal p
 
 ## What's proved, and what's tested
 
-`settle` is proved never to panic, and these are proved of every settlement that it returns:
-- Surrendered and retained areas add up exactly to the original area, in each field and over the farm.
-- A treatment earns what its table gives. That never exceeds its cost, and never rises when another harvest is added to its field.
-- A treatment that needed consent earns nothing unless a consent is recorded.
-- The yearly rent falls in proportion to the area, to the nearest cent, and is nothing if no land is left. The rent refunded is never more than was prepaid.
-- A field that's kept whole has no credits and no deductions.
-- Each field's totals are the sums of its items, and the farm's are the sums of the fields'.
+`settle` is proved never to panic. It's proved to refuse every tenancy whose dates, areas, names or tables don't fit together, as NOTES.md lists, and to refuse no other except as too large. These are proved of every settlement that it returns:
+- **Land.** Surrendered and retained areas add up exactly to the original area, in each field and over the farm.
+- **Treatments.** A treatment earns what its table gives for its field's later harvests, or for its anniversaries. That never exceeds its cost, and never rises when another harvest is added to its field. The working beside it (its cost on the surrendered land, its steps and its percentage) is right, and is what gave its value.
+- **Consent.** A treatment that needed consent earns nothing unless a consent is recorded.
+- **Crops.** A standing crop earns its sale less the costs to come, on the surrendered land, or nothing if those costs are larger.
+- **Promises.** Each year in which a promise was broken is charged once, at its rate on the surrendered land, and nothing else is. The standing crop counts in the year that it's due. No year that ended before the lease began is charged, and nor is one that isn't over, unless the field has a crop of that year.
+- **Yearly rent.** It falls in proportion to the area, to the nearest cent, and is nothing if no land is left.
+- **Prepaid rent.** What's unused goes by the days that are left. The surrendered land's share of it is refunded, and the rest is carried forward. The fields' refunds add up exactly to that refund, each is less than a cent from its share by area, and together they're never more than was prepaid.
+- **Kept fields.** A field that's kept whole has no credits and no deductions.
+- **Totals.** Each field's totals are the sums of its items, and the farm's are the sums of the fields'.
 
-These are only tested: the exact rent refunds, the value of a standing crop, and which promises were broken and what they cost (all by examples, and against a slow model on generated farms); which tenancies are accepted or refused; and reading JSON and printing the result. Single values, such as a negative cost or a table that rises, are checked at run time: JSON that has one is refused, and code that builds one panics. An estate of 20,000 fields settles in about a second.
+The proofs start at a `Tenancy` and stop at a `Settlement`. They rely on the standard library for dates and decimals, and assume that memory doesn't run out. These are only tested:
+- Which spellings count as the same name. The proofs about crops and repeated names take `names.key` on trust.
+- That only an amount or an area beyond 64 bits is refused as too large.
+- Which fields get the spare cents of a refund.
+- Which problem a refusal names, and its words.
+- The command: reading JSON, printing the statement or JSON, and the exit codes. On generated farms, the statement's lines are added up, and settlements are compared with a slow model.
+
+Single values, such as a negative cost or a table that rises, are checked at run time: JSON that has one is refused, and code that builds one panics. An estate of 20,000 fields settles in about a second.
