@@ -12,17 +12,16 @@ A library that settles a farm tenancy when fields are taken back early, and a sm
 
 ## The library
 
-`settlement.settle` takes a `Tenancy`, and returns a `Settlement` or fails with the reason. It reads no files and no clock. From a file in src/:
+`farm_lease.settle` takes a `Tenancy`, and returns a `Settlement` or fails with the reason. It reads no files and no clock. [farm_lease.stet](farm_lease.stet) has all that a caller can use. In your own project, run `stet add DIR farm/farm_lease`, where DIR is this folder, and then write:
 
 ```stet
 import time { Date }
-import ./settlement
-import ./tenancy { Field, Tenancy }
+import farm/farm_lease { Field, Tenancy }
 
 fn date(text: Str) -> Date { Date.read(text) else panic("that's a date") }
 
 fn main() {
-  settled = settlement.settle(Tenancy {
+  settled = farm_lease.settle(Tenancy {
     first_day: date("2020-10-01"),
     last_day: date("2030-09-30"),
     taken_back_on: date("2026-04-01"),

@@ -21,7 +21,7 @@ pub data StandingCrop is Json {
 pub data CropItem is Json { crop: Text, per_hectare: Money, value: Money }
 
 // The rule for a crop's value, as the claims state it. A tonne is 1,000 units, a hectare 10,000.
-pub spec fn CropItem.is_value_of(self, standing: StandingCrop, surrendered: Hectares) -> Bool {
+internal spec fn CropItem.is_value_of(self, standing: StandingCrop, surrendered: Hectares) -> Bool {
   sale = nearest(standing.price_per_tonne.units * standing.tonnes_per_hectare.units, 1000)
   @crop == standing.crop
     and @per_hectare.units == max(sale - standing.costs_to_come_per_hectare.units, 0)
@@ -30,7 +30,7 @@ pub spec fn CropItem.is_value_of(self, standing: StandingCrop, surrendered: Hect
 
 // The tenant gets what the crop would have sold for, less the costs still to come. A crop that
 // isn't worth finishing earns nothing, and costs the tenant nothing.
-pub fn StandingCrop.valued(self, surrendered: Hectares) -> CropItem fails TooLarge {
+internal fn StandingCrop.valued(self, surrendered: Hectares) -> CropItem fails TooLarge {
   claim if succeeds { result.is_value_of(self, surrendered) }
   claim if succeeds and surrendered == 0 { result.value == 0 }
 

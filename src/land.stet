@@ -13,7 +13,7 @@ pub type Division {
 pub Division is Json
 
 // Returns none if there's no land, or if more is surrendered than there is.
-pub fn Division.of(original: Hectares, surrendered: Hectares) -> Division? {
+internal fn Division.of(original: Hectares, surrendered: Hectares) -> Division? {
   claim (result is not none) == (original > 0 and surrendered <= original)
   claim if result is some(made) {
     made.original == original and made.surrendered == surrendered
@@ -24,12 +24,12 @@ pub fn Division.of(original: Hectares, surrendered: Hectares) -> Division? {
 }
 
 // Whether `part` is in proportion to the surrendered area, to the nearest cent.
-pub spec fn Division.is_surrendered_share(self, part: Money, of: Money) -> Bool {
+internal spec fn Division.is_surrendered_share(self, part: Money, of: Money) -> Bool {
   is_nearest(part.units, of.units * @surrendered.units, @original.units)
 }
 
 // Returns the part of an amount for all the land that belongs to the surrendered land.
-pub fn Division.surrendered_share(self, amount: Money) -> Money {
+internal fn Division.surrendered_share(self, amount: Money) -> Money {
   claim @is_surrendered_share(result, of: amount)
   claim result <= amount
   claim if @surrendered == 0 { result == 0 }

@@ -2,12 +2,10 @@
 //
 // Reads a tenancy as JSON, and prints its settlement. All the rules are in the library.
 import cli
+import farm_lease { Tenancy }
 import io
 import json
 import system
-import ./settlement
-import ./statement
-import ./tenancy { Tenancy }
 
 // Settles a farm tenancy whose fields are taken back early.
 data Options {
@@ -35,11 +33,11 @@ fn main() -> u8 {
 
   // A misspelled name is refused, since skipping it could drop something that's owed.
   lease = json.decode_strict<Tenancy>(input) catch e { return report(:refused, "{e}") }
-  settled = settlement.settle(lease) catch e { return report(:refused, "{e}") }
+  settled = farm_lease.settle(lease) catch e { return report(:refused, "{e}") }
   output = if options.as_json {
     json.pretty(json.encode(settled)) + "\n"
   } else {
-    statement.text(settled)
+    farm_lease.statement_text(settled)
   }
 
   // A buffered print to a closed pipe would end the program with no message, and another code.

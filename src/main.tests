@@ -22,7 +22,7 @@ test "a tenancy is read from a file or from standard input" with scenarios {
   with_tool(() => {
     printed = run_command("--json small.json")
     expect printed.exit_code == 0
-    expect json.decode<settlement.Settlement>(printed.stdout).yearly_rent.after == 6000
+    expect json.decode<farm_lease.Settlement>(printed.stdout).yearly_rent.after == 6000
     expect run_command("--json", input: small) == printed
   })
 }
@@ -38,8 +38,8 @@ test "the example gives its JSON, which reads back as the library's settlement" 
     expect run_command("--json", input: hill_farm) == CommandResult { stdout: hill_farm_settled }
   })
 
-  expect json.decode_strict<settlement.Settlement>(hill_farm_settled)
-    == settlement.settle(json.decode_strict<Tenancy>(hill_farm))
+  expect json.decode_strict<farm_lease.Settlement>(hill_farm_settled)
+    == farm_lease.settle(json.decode_strict<Tenancy>(hill_farm))
 }
 
 test "a mistake in the tenancy is named, and nothing is settled" with scenarios {

@@ -25,7 +25,7 @@ pub data Prepayment is Json { first_day: Date, last_day: Date, amount: Money }
 
 // The rule for what's unused, as the claims state it: the days that are left, out of those paid
 // for.
-pub spec fn Prepayment.cents_unused(self, day: Date) -> Int {
+internal spec fn Prepayment.cents_unused(self, day: Date) -> Int {
   if day > @last_day { return 0 }
   if day <= @first_day { return @amount.units }
 
@@ -34,7 +34,7 @@ pub spec fn Prepayment.cents_unused(self, day: Date) -> Int {
 }
 
 // Returns the part of the payment that's for `day` and the days after it.
-pub fn Prepayment.unused_from(self, day: Date) -> Money {
+internal fn Prepayment.unused_from(self, day: Date) -> Money {
   claim result <= @amount
   claim if day <= @first_day { result == @amount }
   claim if day > @last_day { result == 0 }

@@ -35,12 +35,12 @@ pub data Breach is Json { promise: Text, year: Int, deduction: Money }
 // What the tenant grew in a field. The standing crop is among these, on the day that it's due.
 pub data Cropping { harvests: [Harvest], lease_began_on: Date, taken_back_on: Date }
 
-pub fn Promise.covers(self, field_name: Str) -> Bool {
+internal fn Promise.covers(self, field_name: Str) -> Bool {
   if @fields is some(listed) { listed.has(field_name) } else { true }
 }
 
 // The rule for a breach, as the claims state it. `grown` includes the standing crop.
-pub spec fn Promise.is_broken_in(
+internal spec fn Promise.is_broken_in(
   self,
   year: Int,
   grown: [Harvest],
@@ -66,7 +66,7 @@ spec fn Promise.is_about(self, crop: Str) -> Bool {
   @crops.any(listed => names.key(listed) == names.key(crop))
 }
 
-pub spec fn Breach.is_charged_under(self, promise: Promise, surrendered: Hectares) -> Bool {
+internal spec fn Breach.is_charged_under(self, promise: Promise, surrendered: Hectares) -> Bool {
   @promise == promise.name
     and is_nearest(
       @deduction.units,
@@ -75,7 +75,7 @@ pub spec fn Breach.is_charged_under(self, promise: Promise, surrendered: Hectare
     )
 }
 
-pub fn Promise.breaches(self, cropping: Cropping, surrendered: Hectares) -> List<Breach>
+internal fn Promise.breaches(self, cropping: Cropping, surrendered: Hectares) -> List<Breach>
     fails TooLarge {
   claim if succeeds and surrendered == 0 { result.all(breach => breach.deduction == 0) }
   claim if succeeds {

@@ -1,4 +1,4 @@
-// The library's entry point: `settle` turns a Tenancy into a Settlement.
+// Turns a Tenancy into a Settlement, and states what's true of every one.
 
 must only panic explicitly
 
@@ -176,7 +176,7 @@ pub fn settle(lease: Tenancy) -> Settlement fails Problem | TooLarge {
   }
 }
 
-pub spec fn FieldSettlement.adds_up(self) -> Bool {
+internal spec fn FieldSettlement.adds_up(self) -> Bool {
   crop = if @standing_crop is some(item) { item.value } else { 0 }
   @totals.credits == @rent_refund + crop + @treatments.sum(item => item.value)
     and @totals.deductions == @breaches.sum(breach => breach.deduction)
@@ -184,14 +184,14 @@ pub spec fn FieldSettlement.adds_up(self) -> Bool {
 }
 
 // A field's standing crop is paid for at its value, and no crop is paid for if there was none.
-pub spec fn FieldSettlement.pays_for_crop(self, field: Field) -> Bool {
+internal spec fn FieldSettlement.pays_for_crop(self, field: Field) -> Bool {
   standing = field.standing_crop else return @standing_crop is none
   @standing_crop is some(item) and item.is_value_of(standing, field.surrendered)
 }
 
 // No treatment earns more than it cost, or anything without a consent that it needed. Each earns
 // just what its table gives, for its own field's history and area, and shows how.
-pub spec fn FieldSettlement.pays_for_treatments(self, lease: Tenancy, field: Field) -> Bool {
+internal spec fn FieldSettlement.pays_for_treatments(self, lease: Tenancy, field: Field) -> Bool {
   @treatments.size == field.treatments.size and every j, treatment in field.treatments {
     @treatments[j].value <= treatment.cost
       and (is_permitted(lease, treatment) or @treatments[j].value == 0)

@@ -85,7 +85,7 @@ PromiseProblem is Shown {
 }
 
 // What a tenancy has to meet to be settled, as the claims state it.
-pub spec fn Tenancy.makes_sense(self) -> Bool {
+internal spec fn Tenancy.makes_sense(self) -> Bool {
   @first_day <= @taken_back_on <= @last_day
     and @prepaid_rent.all(paid => @first_day <= paid.first_day and paid.last_day <= @last_day)
     and @fields.any(field => field.surrendered > 0)
@@ -100,7 +100,7 @@ spec fn Tenancy.allows_field(self, field: Field) -> Bool {
     and if field.standing_crop is some(crop) { @taken_back_on <= crop.harvest_due } else { true }
 }
 
-pub spec fn Tenancy.has_sound_promises(self) -> Bool {
+internal spec fn Tenancy.has_sound_promises(self) -> Bool {
   @promises.all_distinct(promise => names.key(promise.name))
     and @promises.all(promise => @allows_promise(promise))
 }
@@ -115,7 +115,7 @@ spec fn Tenancy.allows_promise(self, promise: Promise) -> Bool {
 }
 
 // Fails with the first problem that it finds.
-pub fn Tenancy.validate(self) fails Problem {
+internal fn Tenancy.validate(self) fails Problem {
   claim succeeds == @makes_sense()
   claim if succeeds {
     every field in @fields { @can_settle(field) }
@@ -168,13 +168,13 @@ fn Tenancy.validate_promises(self) fails Problem {
   }
 }
 
-pub spec fn Field.has_sound_areas(self) -> Bool { @hectares > 0 and @surrendered <= @hectares }
+internal spec fn Field.has_sound_areas(self) -> Bool { @hectares > 0 and @surrendered <= @hectares }
 
-pub spec fn Tenancy.can_value(self, treatment: Treatment) -> Bool {
+internal spec fn Tenancy.can_value(self, treatment: Treatment) -> Bool {
   treatment.applied_on <= @taken_back_on and @tables.has(treatment.kind)
 }
 
-pub spec fn Tenancy.can_settle(self, field: Field) -> Bool {
+internal spec fn Tenancy.can_settle(self, field: Field) -> Bool {
   field.has_sound_areas() and every treatment in field.treatments { @can_value(treatment) }
 }
 

@@ -47,7 +47,7 @@ pub data TreatmentItem is Json {
   value: Money,
 }
 
-pub fn BenefitTable.left_after(self, steps: Size) -> Percent {
+internal fn BenefitTable.left_after(self, steps: Size) -> Percent {
   if steps < @percent_left.size { @percent_left[steps] } else { 0 }
 }
 
@@ -71,7 +71,7 @@ spec fn anniversaries(start: Date, day: Date) -> Int {
 }
 
 // The rule for how far a treatment has gone along its table, as the claims state it.
-pub spec fn Treatment.steps_taken(self, step: Step, history: History) -> Int {
+internal spec fn Treatment.steps_taken(self, step: Step, history: History) -> Int {
   later_harvests = history.harvests.count(harvest => @applied_on < harvest.date)
   match step {
     :harvest => later_harvests
@@ -81,7 +81,7 @@ pub spec fn Treatment.steps_taken(self, step: Step, history: History) -> Int {
 }
 
 // The rule for a treatment's value, as the claims state it.
-pub spec fn Treatment.cents_due(
+internal spec fn Treatment.cents_due(
   self,
   table: BenefitTable,
   history: History,
@@ -95,7 +95,7 @@ pub spec fn Treatment.cents_due(
 }
 
 // Whether the working that's shown beside a treatment is true, and is what gave its value.
-pub spec fn TreatmentItem.shows_working(
+internal spec fn TreatmentItem.shows_working(
   self,
   treatment: Treatment,
   table: BenefitTable,
@@ -114,7 +114,7 @@ pub spec fn TreatmentItem.shows_working(
     and @value.units == if @lacks_consent { 0 } else { unused }
 }
 
-pub fn Treatment.valued(
+internal fn Treatment.valued(
   self,
   table: BenefitTable,
   history: History,
