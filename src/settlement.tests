@@ -130,3 +130,14 @@ test "amounts that are too large to add up are refused" {
   expect settle(lease_of([top])).totals.due_to_tenant == dear.cost
   expect settle(lease_of([top, Field { ..top, name: "Other" }])) fails TooLarge {}
 }
+
+test "a treatment gains nothing when the crop that's due on its day is harvested" {
+  standing_crop = StandingCrop { ..standing("kale"), harvest_due: day("2026-04-01") }
+  treated = Field { ..top_field(), treatments: [treatment("phosphate", "2026-04-01", 960)] }
+  var lease = lease_of([
+    Field { ..treated, name: "Standing", standing_crop },
+    Field { ..treated, name: "Cut", harvests: [harvest("kale", "2026-04-01")] },
+  ])
+  lease.tables["phosphate"] = samples.halving(:harvest_or_standing_crop)
+  expect settle(lease).fields.map(field => field.treatments[0].value) == [960, 960]
+}
