@@ -390,6 +390,44 @@ pub proof fn another_harvest_raises_no_value(
   }
 }
 
+// Nor is any worth more once the standing crop is harvested, whether on the day that it's due or on
+// any day after it was last known to be standing.
+pub proof fn harvesting_the_crop_raises_no_value(
+  before: Tenancy,
+  after: Tenancy,
+  i: Int,
+  cut: Harvest,
+) {
+  require identical(after, Tenancy {
+    ..before,
+    taken_back_on: after.taken_back_on,
+    fields: after.fields,
+  })
+
+  require before.taken_back_on <= after.taken_back_on
+  require 0 <= i < before.fields.size and i < after.fields.size
+  require before.fields[i].standing_crop is some(crop)
+    and (cut.date == crop.harvest_due or cut.date > before.taken_back_on)
+  require after.fields[i] == Field {
+    ..before.fields[i],
+    harvests: before.fields[i].harvests + [cut],
+    standing_crop: none,
+  }
+
+  claim if settle(before) returns first and settle(after) returns second {
+    every j in 0..before.fields[i].treatments.size {
+      second.fields[i].treatments[j].value <= first.fields[i].treatments[j].value
+    }
+  }
+
+  // Each value is what its table gives, so it's enough to compare those.
+  prove every treatment in before.fields[i].treatments {
+    if treatment.applied_on <= before.taken_back_on {
+      cents_due(after, after.fields[i], treatment) <= cents_due(before, before.fields[i], treatment)
+    }
+  }
+}
+
 // Whatever the promises say, the tenant isn't charged for a year that ended before the lease began,
 // or for one that isn't over unless the tenant has a crop of that year.
 pub proof fn no_year_is_charged_unfairly(lease: Tenancy, i: Int) {
