@@ -22,7 +22,7 @@ SPEC.md is a short brief, so these were decided without the owner.
 - Each step that a person would write down is rounded to the nearest cent, with a half going up: a treatment's cost on the surrendered land and then its value, a crop's sale per hectare and then its value, each prepayment's unused part and then the refund, each deduction, and the fall in rent.
 - The fields' rent refunds add up exactly to the whole refund. A spare cent goes to the field that lost most by rounding, or to the earlier of two.
 - Prepayments may overlap, as installments do. What's unused on the retained land is carried forward, and isn't part of the payment.
-- A harvest on the day of a treatment doesn't use it up. Each later harvest does, even two in a year.
+- A harvest on the day of a treatment doesn't use it up, and nor does a standing crop that's due on that day. Each later harvest does, even two in a year.
 - A year is used up on each anniversary of the treatment. That of 29 February is 1 March in other years.
 - A treatment from before the lease's first day is valued like any other, since the lease may be a renewal.
 - A standing crop that would cost more to finish than it would sell for is worth nothing. One that's due after the lease's last day is still paid for.

@@ -34,7 +34,11 @@ pub data Treatment is Json {
 }
 
 // What had happened in a field by the day that it was taken back.
-pub data History { harvests: [Harvest], has_standing_crop: Bool, taken_back_on: Date }
+pub data History {
+  harvests: [Harvest],
+  crop_due_on: Date?,  // It's none if no crop was standing.
+  taken_back_on: Date,
+}
 
 pub data TreatmentItem is Json {
   kind: Text,
@@ -52,13 +56,15 @@ internal fn BenefitTable.left_after(self, steps: Size) -> Percent {
 }
 
 // Something that's spread on the day of a harvest goes on the stubble, so that harvest took none.
+// The standing crop goes by the same rule, or harvesting it would give a step back.
 fn History.steps_since(self, applied_on: Date, step: Step) -> Size {
   require applied_on <= @taken_back_on
 
   harvests = @harvests.count(harvest => harvest.date > applied_on)
+  is_crop_later = @crop_due_on is some(due) and due > applied_on
   match step {
     :harvest => harvests
-    :harvest_or_standing_crop => if @has_standing_crop { harvests + 1 } else { harvests }
+    :harvest_or_standing_crop => if is_crop_later { harvests + 1 } else { harvests }
     :year => applied_on.months_until(@taken_back_on) / 12
   }
 }
@@ -73,9 +79,10 @@ spec fn anniversaries(start: Date, day: Date) -> Int {
 // The rule for how far a treatment has gone along its table, as the claims state it.
 internal spec fn Treatment.steps_taken(self, step: Step, history: History) -> Int {
   later_harvests = history.harvests.count(harvest => @applied_on < harvest.date)
+  later_crops = if history.crop_due_on is some(due) and @applied_on < due { 1 } else { 0 }
   match step {
     :harvest => later_harvests
-    :harvest_or_standing_crop => later_harvests + if history.has_standing_crop { 1 } else { 0 }
+    :harvest_or_standing_crop => later_harvests + later_crops
     :year => anniversaries(@applied_on, history.taken_back_on)
   }
 }

@@ -12,12 +12,13 @@ fn value(
   has_standing_crop: Bool = false,
 ) -> Money {
   harvests = harvested.map(date => harvest("wheat", date))
-  history = History { harvests, has_standing_crop, taken_back_on: day("2026-04-01") }
+  crop_due_on: Date? = if has_standing_crop { day("2026-08-15") } else { none }
+  history = History { harvests, crop_due_on, taken_back_on: day("2026-04-01") }
   treatment("lime", applied_on, 1000).valued(table, history, land(10, 10)).value
 }
 
 fn fresh() -> History {
-  History { harvests: [], has_standing_crop: false, taken_back_on: day("2026-04-01") }
+  History { harvests: [], crop_due_on: none, taken_back_on: day("2026-04-01") }
 }
 
 fn years_used(applied_on: Str, by: Str) -> Int {
@@ -38,7 +39,8 @@ test "only harvests after the day of the treatment use it up" {
 
 test "a standing crop counts only if the table says so" {
   expect value(halving(:harvest), "2026-03-01", [], true) == 1000
-  expect value(halving(:harvest_or_standing_crop), "2026-03-01", [], true) == 500
+  expect value(halving(:harvest_or_standing_crop), each("2026-03-01", "2026-04-01"), [], true)
+    == 500
   expect value(halving(:harvest_or_standing_crop), "2026-03-01", [], false) == 1000
 }
 
