@@ -76,3 +76,9 @@ test "a promise's list of fields can't be empty" {
   expect json.try_decode<Promise>(written) is not none
   expect json.try_decode<Promise>(written.replace(`["Top"]`, "[]")) is none
 }
+
+test "a character that can't be seen neither hides a breach nor makes one" {
+  pasted = [harvest("wheat", "2024-08-01"), harvest("barley\u{200b}", "2025-08-01")]
+  expect broken(at_most(1, 2), pasted) == [2025]
+  expect broken(:grow_in(Season { year: 2025 }), pasted) == []
+}

@@ -91,3 +91,8 @@ test "a treatment's kind and a promise's fields have to be spelled exactly" {
   limed = Field { ..top_field(), treatments: [treatment("Lime", "2025-09-01", 1)] }
   expect lease_of([limed]).validate() fails :in_field("Top", :no_table("Lime"))
 }
+
+test "a field can't be listed again with another kind of space" {
+  fields = ["Long Acre", "Long\u{a0}Acre"].map(name => Field { ..top_field(), name })
+  expect lease_of(fields).validate() fails :in_field(_, :repeated_name)
+}

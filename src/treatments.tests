@@ -86,3 +86,9 @@ test "a table can't rise, be empty or pay more than the cost" {
 test "a table has to say whether it needs consent" {
   expect json.try_decode<BenefitTable>(`{"used_up_by": "year", "percent_left": [100]}`) is none
 }
+
+test "a consent's reference has to be something that can be seen" {
+  written = `{"given_on": "2025-08-01", "reference": "letter"}`
+  expect json.try_decode<Consent>(written) is not none
+  expect json.try_decode<Consent>(written.replace("letter", each("\u{200e}", `\u0000`))) is none
+}
