@@ -8,3 +8,26 @@ test "case and outer spaces don't tell two names apart" {
 test "any other letter does" {
   expect key(each("wheat 2", "winter wheat", "whea", "wh eat", "wheat.", "whéat")) != key("wheat")
 }
+
+// What pasted text can carry unseen: zero-width characters, a soft hyphen, direction marks, a
+// variation selector, a filler and control characters.
+const unseen = "\u{200b}\u{200d}\u{2060}\u{feff}\u{ad}\u{200e}\u{202c}\u{fe0f}\u{3164}\u{0}\u{7f}"
+const spaces = " \t\n\u{a0}\u{2009}\u{202f}\u{3000}"
+
+fn picked(from: Str, picks: [u8]) -> Text {
+  chars = from.char_list()
+  picks.map(pick => "{chars[pick % chars.size]}").join("")
+}
+
+test "only what can be seen tells two names apart" (picks: List<u8>, first_space: u8) {
+  noise = picked(unseen, picks)
+  gap = picked(spaces, [first_space]) + picked(spaces + unseen, picks)
+  expect key("{gap}Long{gap}Ac{noise}re{gap}") == "long acre"
+  expect key("{noise}Ble{noise}\u{301}{noise}") == key("blé")
+}
+
+test "a name has something that can be seen" (picks: List<u8>) {
+  blank = picked(spaces + unseen, picks)
+  expect Name.of(blank) is none
+  expect Name.of(blank + each("a", "7", "#", "é", "田") + blank) is not none
+}
