@@ -30,11 +30,12 @@ SPEC.md is a short brief, so these were decided without the owner.
 - Harvests from before the lease count toward an `at_most` limit, but are never charged.
 - A `grow_in` promise isn't broken if the land is taken back before its year is over.
 - A `grow_in` promise for the lease's first year is kept by any harvest of that year, even one from before the lease. With no such harvest it's broken, however little of that year the lease covered.
-- Crop names match whatever their case and outer spaces. A treatment's `kind` and a promise's `fields` have to be spelled exactly.
+- Crop names match whatever their case, the spaces around their words, and any characters that can't be seen. A treatment's `kind` and a promise's `fields` have to be spelled exactly.
 - A field that's kept whole is in the JSON with its items at zero, and is one line of the statement.
 - A tenancy is refused, with the first problem found, if:
   - it surrenders no land, or a field has no area or surrenders more than it has
-  - two fields or two promises have the same name, ignoring case and outer spaces
+  - two fields or two promises have names that match as crop names do
+  - a name or a consent's `reference` has nothing that can be seen
   - `taken_back_on`, a prepaid day or a promise's year is outside the lease
   - a harvest or a treatment is after `taken_back_on`, or a standing crop is due before it
   - a treatment has no table, or a promise names a field that isn't there
