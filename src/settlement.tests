@@ -131,6 +131,38 @@ test "amounts that are too large to add up are refused" {
   expect settle(lease_of([top, Field { ..top, name: "Other" }])) fails TooLarge {}
 }
 
+test "the largest area and rent that fit are settled" {
+  most = Balance.units(Int.max_value())
+  rest = Area.units(Int.max_value()) - 10
+  var lease = lease_of([Field { name: "Vast", hectares: rest, surrendered: rest }, top_field()])
+  lease.yearly_rent = most
+  lease.prepaid_rent = [paid("2026-04-01", "2026-09-30", most)]
+  settled = settle(lease)
+  expect settled.yearly_rent.reduction == most and settled.totals.due_to_tenant == most
+
+  lease.prepaid_rent.push(paid("2026-04-01", "2026-09-30", 0.01))
+  expect settle(lease) fails TooLarge {}
+}
+
+test "the largest crop and deduction that fit are settled" {
+  most = Balance.units(Int.max_value())
+  standing_crop = StandingCrop {
+    ..standing("beans"),
+    tonnes_per_hectare: 1,
+    price_per_tonne: most,
+    costs_to_come_per_hectare: 0,
+  }
+
+  var lease = lease_of([Field { ..top_field(), surrendered: 1, standing_crop }])
+  lease.promises = [
+    Promise { ..promise(:grow_in(Season { year: 2025 })), deduction_per_hectare: most },
+  ]
+  expect settle(lease).totals == Totals { credits: most, deductions: most, due_to_tenant: 0 }
+
+  lease.fields[0].surrendered = 1.0001
+  expect settle(lease) fails TooLarge {}
+}
+
 test "a treatment gains nothing when the crop that's due on its day is harvested" {
   standing_crop = StandingCrop { ..standing("kale"), harvest_due: day("2026-04-01") }
   treated = Field { ..top_field(), treatments: [treatment("phosphate", "2026-04-01", 960)] }
