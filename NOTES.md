@@ -7,6 +7,12 @@ SPEC.md is a short brief, so these were decided without the owner.
 - **Does a standing crop use up a treatment?** The tenant is paid for that crop, so paying in full for the fertilizer under it may pay twice. Each agreed table says whether it counts.
 - **Does consent count if it was given after the work?** It does, since the spec only asks that it's recorded.
 - **Can a crop that's due after the lease would have ended break a promise?** It can. The tenant sowed it and is paid for it, so its year is charged like any other.
+- **Is a `grow_in` promise for the lease's first year charged if the lease began too late to keep it?** It is. It could be waived or refused instead.
+- **Does a crop that's never harvested, such as grazed clover or green manure, keep a `grow_in` promise?** Only if it's listed as a harvest, which also uses up treatments. The alternative is a new kind of entry in the history.
+- **Is "winter barley" barley?** No. A crop that a promise doesn't list, even a misspelled one, is silently taken as another crop. An agreed list of crops would let it be refused.
+- **Is a harvest, treatment or prepayment that's listed twice a mistake?** Each entry counts, since two can be real. Exact repeats could be refused instead.
+- **Are unlikely dates and amounts refused?** No. A consent can be dated after the land went, a crop can be due many years on, and prepaid rent can exceed the rent for its days.
+- **Was a treatment on `taken_back_on` spread before or after a harvest of that same day?** After. So if a crop that's due later is cut early on that day, the treatment earns a step more than if it were left standing. The alternative is to count every harvest on a treatment's day.
 - **Can the tenant end up owing money?** Yes. Deductions aren't capped at the compensation.
 
 ## Rules that must always hold

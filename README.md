@@ -68,11 +68,12 @@ The names are the same in JSON and in the library. Money has up to two decimal p
 - **Kept fields.** A field that's kept whole has no credits and no deductions.
 - **Totals.** Each field's totals are the sums of its items, and the farm's are the sums of the fields'.
 
-The proofs start at a `Tenancy` and stop at a `Settlement`. They rely on the standard library for dates and decimals, and assume that memory doesn't run out. These are only tested:
+The proofs start at a `Tenancy` and stop at a `Settlement`. They rely on the standard library for dates and decimals, and assume that memory doesn't run out and that `names.key` always returns. These are only tested:
 - Which spellings count as the same name. The proofs about crops and repeated names take `names.key` on trust.
-- That only an amount or an area beyond 64 bits is refused as too large.
+- That only an amount or an area beyond 64 bits is refused as too large. The proofs alone would allow any tenancy to be.
 - Which fields get the spare cents of a refund.
 - Which problem a refusal names, and its words.
+- That another project can add the library, and run the example above.
 - The command: reading JSON, printing the statement or JSON, and the exit codes. On generated farms, the statement's lines are added up, and settlements are compared with a slow model.
 
 Single values, such as a negative cost or a table that rises, are checked at run time: JSON that has one is refused, and code that builds one panics. An estate of 20,000 fields settles in about a second.
