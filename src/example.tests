@@ -1,0 +1,42 @@
+// Settles the example with one thing changed at a time. As it stands, the owner pays 32,446.81.
+import json
+import ./samples { harvest }
+import ./settlement { settle }
+import ./tenancy { Tenancy }
+
+const hill_farm: Str = embed "../examples/hill-farm.json"
+
+// Reads the example, with the first text of each pair replaced by the second.
+fn example(changes: [(Str, Str)]) -> Tenancy {
+  var written = Text(hill_farm)
+  for (from, to) in changes {
+    expect written.count(from) == 1
+    written = written.replace(from, to)
+  }
+
+  json.decode_strict<Tenancy>(written)
+}
+
+test "the standing crop doesn't use up phosphate that's spread on the day the land goes" {
+  settled = settle(example([("2025-09-20", "2026-04-01")]))
+  phosphate = settled.fields[0].treatments[1]
+  expect phosphate.value == 960 and phosphate.steps == 0
+  expect settled.totals.due_to_tenant == 32_926.81
+}
+
+test "the standing crop uses up phosphate that's spread the day before" {
+  settled = settle(example([("2025-09-20", "2026-03-31")]))
+  expect settled.fields[0].treatments[1].value == 480
+  expect settled.totals.due_to_tenant == 32_446.81
+}
+
+test "phosphate earns no more if the standing crop is cut early, on the day the land goes" {
+  var lease = example([("2025-09-20", "2026-04-01")])
+  left_standing = settle(lease).fields[0].treatments[1].value
+  lease.fields[0].standing_crop = none
+  lease.fields[0].harvests.push(harvest("wheat", "2026-04-01"))
+  settled = settle(lease)
+  expect settled.fields[0].treatments.map(item => item.value) == [720, 960, 16_800]
+  expect settled.totals.due_to_tenant == 19_522.81
+  expect settled.fields[0].treatments[1].value == left_standing
+}
