@@ -390,8 +390,8 @@ pub proof fn another_harvest_raises_no_value(
   }
 }
 
-// Nor is any worth more once the standing crop is harvested, whether on the day that it's due or on
-// any day after it was last known to be standing.
+// Nor is any worth more once the standing crop is harvested, on the day that it was last known to
+// be standing or on any later one, whenever it was due.
 pub proof fn harvesting_the_crop_raises_no_value(
   before: Tenancy,
   after: Tenancy,
@@ -406,8 +406,7 @@ pub proof fn harvesting_the_crop_raises_no_value(
 
   require before.taken_back_on <= after.taken_back_on
   require 0 <= i < before.fields.size and i < after.fields.size
-  require before.fields[i].standing_crop is some(crop)
-    and (cut.date == crop.harvest_due or cut.date > before.taken_back_on)
+  require before.fields[i].standing_crop is not none and cut.date >= before.taken_back_on
   require after.fields[i] == Field {
     ..before.fields[i],
     harvests: before.fields[i].harvests + [cut],
