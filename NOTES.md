@@ -12,12 +12,11 @@ SPEC.md is a short brief, so these were decided without the owner.
 - **Is "winter barley" barley?** No. A crop that a promise doesn't list, even a misspelled one, is silently taken as another crop. An agreed list of crops would let it be refused.
 - **Is a harvest, treatment or prepayment that's listed twice a mistake?** Each entry counts, since two can be real. Exact repeats could be refused instead.
 - **Are unlikely dates and amounts refused?** No. A consent can be dated after the land went, a crop can be due many years on, and prepaid rent can exceed the rent for its days.
-- **Was a treatment on `taken_back_on` spread before or after a harvest of that same day?** After. So if a crop that's due later is cut early on that day, the treatment earns a step more than if it were left standing. The alternative is to count every harvest on a treatment's day.
 - **Can the tenant end up owing money?** Yes. Deductions aren't capped at the compensation.
 
 ## Rules that must always hold
 1. No land appears or vanishes: the surrendered and retained areas add up exactly to the original area, in each field and over the farm.
-2. A treatment's remaining value never rises with another harvest, and never exceeds its cost.
+2. A treatment's remaining value never rises with another harvest, and never exceeds its cost. Nor does it rise when the standing crop is harvested, on `taken_back_on` or any later day.
 3. An improvement that needed the owner's consent earns nothing unless that consent is recorded.
 4. The tenant pays no rent for land that's gone, and never gets back more rent than was prepaid.
 5. Nobody pays or is paid for a field that the tenant keeps whole.
@@ -28,7 +27,8 @@ SPEC.md is a short brief, so these were decided without the owner.
 - Each step that a person would write down is rounded to the nearest cent, with a half going up: a treatment's cost on the surrendered land and then its value, a crop's sale per hectare and then its value, each prepayment's unused part and then the refund, each deduction, and the fall in rent.
 - The fields' rent refunds add up exactly to the whole refund. A spare cent goes to the field that lost most by rounding, or to the earlier of two.
 - Prepayments may overlap, as installments do. What's unused on the retained land is carried forward, and isn't part of the payment.
-- A harvest on the day of a treatment doesn't use it up, and nor does a standing crop that's due on that day. Each later harvest does, even two in a year.
+- A harvest on the day of a treatment doesn't use it up. Each later harvest does, even two in a year.
+- A standing crop never uses up a treatment that was applied on `taken_back_on`, whenever it's due.
 - A year is used up on each anniversary of the treatment. That of 29 February is 1 March in other years.
 - A treatment from before the lease's first day is valued like any other, since the lease may be a renewal.
 - A standing crop that would cost more to finish than it would sell for is worth nothing. One that's due after the lease's last day is still paid for.

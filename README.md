@@ -59,7 +59,7 @@ The names are the same in JSON and in the library. Money has up to two decimal p
 
 `settle` is proved never to panic. It's proved to refuse every tenancy whose dates, areas, names or tables don't fit together, as NOTES.md lists, and to refuse no other except as too large. These are proved of every settlement that it returns:
 - **Land.** Surrendered and retained areas add up exactly to the original area, in each field and over the farm.
-- **Treatments.** A treatment earns what its table gives for its field's later harvests, or for its anniversaries. That never exceeds its cost, and never rises when another harvest is added to its field, or when the standing crop is harvested on its due day or after `taken_back_on`. The working beside it (its cost on the surrendered land, its steps and its percentage) is right, and is what gave its value.
+- **Treatments.** A treatment earns what its table gives for its field's later harvests, or for its anniversaries. That never exceeds its cost, and never rises when another harvest is added to its field, or when the standing crop is harvested on `taken_back_on` or any later day. The working beside it (its cost on the surrendered land, its steps and its percentage) is right, and is what gave its value.
 - **Consent.** A treatment that needed consent earns nothing unless a consent is recorded.
 - **Crops.** A standing crop earns its sale less the costs to come, on the surrendered land, or nothing if those costs are larger.
 - **Promises.** Each year in which a promise was broken is charged once, at its rate on the surrendered land, and nothing else is. The standing crop counts in the year that it's due. No year that ended before the lease began is charged, and nor is one that isn't over, unless the field has a crop of that year.

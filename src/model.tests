@@ -107,8 +107,8 @@ fn work_cents(terms: Terms, plot: Plot, work: Work) -> Int {
       if when > work.when { steps += 1 }
     }
 
-    if work.kind == :harvest_or_standing_crop and plot.standing is some(sown) {
-      if last_half_year + sown.half_years_to_go > work.when { steps += 1 }
+    if work.kind == :harvest_or_standing_crop and plot.standing is not none {
+      if work.when != last_half_year { steps += 1 }
     }
   }
 

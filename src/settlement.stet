@@ -214,7 +214,7 @@ pub spec fn cents_due(lease: Tenancy, field: Field, treatment: Treatment) -> Int
 pub spec fn history_of(lease: Tenancy, field: Field) -> History {
   History {
     harvests: field.harvests,
-    crop_due_on: field.standing_crop?.harvest_due,
+    has_standing_crop: field.standing_crop is not none,
     taken_back_on: lease.taken_back_on,
   }
 }
@@ -318,7 +318,7 @@ fn value_treatment(lease: Tenancy, field: Field, treatment: Treatment) -> Treatm
   table = lease.tables.get(treatment.kind) else never
   history = History {
     harvests: field.harvests,
-    crop_due_on: field.standing_crop?.harvest_due,
+    has_standing_crop: field.standing_crop is not none,
     taken_back_on: lease.taken_back_on,
   }
 

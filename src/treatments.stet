@@ -34,11 +34,7 @@ pub data Treatment is Json {
 }
 
 // What had happened in a field by the day that it was taken back.
-pub data History {
-  harvests: [Harvest],
-  crop_due_on: Date?,  // It's none if no crop was standing.
-  taken_back_on: Date,
-}
+pub data History { harvests: [Harvest], has_standing_crop: Bool, taken_back_on: Date }
 
 pub data TreatmentItem is Json {
   kind: Text,
@@ -56,12 +52,13 @@ internal fn BenefitTable.left_after(self, steps: Size) -> Percent {
 }
 
 // Something that's spread on the day of a harvest goes on the stubble, so that harvest took none.
-// The standing crop goes by the same rule, or harvesting it would give a step back.
+// The standing crop could be cut as early as the day that the land goes, so it counts as a harvest
+// of that day would. If it counted for more, cutting it would give a step back.
 fn History.steps_since(self, applied_on: Date, step: Step) -> Size {
   require applied_on <= @taken_back_on
 
   harvests = @harvests.count(harvest => harvest.date > applied_on)
-  is_crop_later = @crop_due_on is some(due) and due > applied_on
+  is_crop_later = @has_standing_crop and @taken_back_on > applied_on
   match step {
     :harvest => harvests
     :harvest_or_standing_crop => if is_crop_later { harvests + 1 } else { harvests }
@@ -79,7 +76,8 @@ spec fn anniversaries(start: Date, day: Date) -> Int {
 // The rule for how far a treatment has gone along its table, as the claims state it.
 internal spec fn Treatment.steps_taken(self, step: Step, history: History) -> Int {
   later_harvests = history.harvests.count(harvest => @applied_on < harvest.date)
-  later_crops = if history.crop_due_on is some(due) and @applied_on < due { 1 } else { 0 }
+  is_on_the_day = @applied_on == history.taken_back_on
+  later_crops = if history.has_standing_crop and not is_on_the_day { 1 } else { 0 }
   match step {
     :harvest => later_harvests
     :harvest_or_standing_crop => later_harvests + later_crops

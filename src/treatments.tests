@@ -12,13 +12,12 @@ fn value(
   has_standing_crop: Bool = false,
 ) -> Money {
   harvests = harvested.map(date => harvest("wheat", date))
-  crop_due_on: Date? = if has_standing_crop { day("2026-08-15") } else { none }
-  history = History { harvests, crop_due_on, taken_back_on: day("2026-04-01") }
+  history = History { harvests, has_standing_crop, taken_back_on: day("2026-04-01") }
   treatment("lime", applied_on, 1000).valued(table, history, land(10, 10)).value
 }
 
 fn fresh() -> History {
-  History { harvests: [], crop_due_on: none, taken_back_on: day("2026-04-01") }
+  History { harvests: [], has_standing_crop: false, taken_back_on: day("2026-04-01") }
 }
 
 fn years_used(applied_on: Str, by: Str) -> Int {
@@ -39,9 +38,13 @@ test "only harvests after the day of the treatment use it up" {
 
 test "a standing crop counts only if the table says so" {
   expect value(halving(:harvest), "2026-03-01", [], true) == 1000
-  expect value(halving(:harvest_or_standing_crop), each("2026-03-01", "2026-04-01"), [], true)
+  expect value(halving(:harvest_or_standing_crop), each("2026-03-01", "2026-03-31"), [], true)
     == 500
   expect value(halving(:harvest_or_standing_crop), "2026-03-01", [], false) == 1000
+}
+
+test "a standing crop doesn't use up a treatment of the day that the land goes" {
+  expect value(halving(each(Step.all)), "2026-04-01", [], true) == 1000
 }
 
 test "a table by the year counts anniversaries, and not harvests" {
