@@ -40,3 +40,26 @@ test "phosphate earns no more if the standing crop is cut early, on the day the 
   expect settled.totals.due_to_tenant == 19_522.81
   expect settled.fields[0].treatments[1].value == left_standing
 }
+
+// Brook Meadow is limed, and its clover is grazed on this day and never cut.
+fn with_grazed_clover(date: Str) -> Tenancy {
+  lime = `{"kind": "lime", "applied_on": "2025-03-01", "cost": 1600}`
+  example([
+    (`"harvests": [{"crop": "clover"`, `"unharvested_crops": [{"crop": "clover"`),
+    ("2025-06-10", date),
+    ("6400}", "6400}, {lime}"),
+  ])
+}
+
+test "grazed clover keeps its promise, and uses up no lime" {
+  settled = settle(with_grazed_clover("2025-06-10"))
+  expect settled.fields[1].treatments[1].value == 700 and settled.fields[1].breaches == []
+  expect settled.totals.due_to_tenant == 33_146.81
+}
+
+test "barley that's plowed in still breaks the limit on cereals, and uses up no lime" {
+  settled = settle(example([(`, {"crop": "barley"`, `], "unharvested_crops": [{"crop": "barley"`)]))
+  lime = settled.fields[0].treatments[0]
+  expect lime.value == 1440 and lime.steps == 1
+  expect settled.totals.deductions == 900 and settled.totals.due_to_tenant == 32_806.81
+}
