@@ -33,6 +33,7 @@ pub type Tenancy = tenancy.Tenancy
 pub type Field = tenancy.Field
 pub type Prepayment = rent.Prepayment
 pub type Harvest = crops.Harvest
+pub type UnharvestedCrop = crops.UnharvestedCrop
 pub type StandingCrop = crops.StandingCrop
 pub type Treatment = treatments.Treatment
 pub type Consent = treatments.Consent

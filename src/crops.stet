@@ -7,6 +7,9 @@ import ./names { Name }
 // Each cut of a crop such as grass is a harvest of its own.
 pub data Harvest is Json { crop: Name, date: Date }
 
+// A crop that was grazed or plowed in on `date`. It counts for promises, and uses up no treatment.
+pub data UnharvestedCrop is Json { crop: Name, date: Date }
+
 pub type Weight = Decimal(3)
 pub type Tonnes = Weight where it >= 0, "can't be negative"
 

@@ -3,7 +3,7 @@
 import json
 import time { Date }
 import ./amounts { Area, Balance }
-import ./crops { Harvest, StandingCrop }
+import ./crops { Harvest, StandingCrop, UnharvestedCrop }
 import ./rotation { Limit, Rule, Season }
 import ./samples { day, halving, lease_of, paid, promise, standing }
 import ./settlement { settle }
@@ -26,6 +26,7 @@ data Plot {
   kept: u16,  // In square meters, as is `lost`.
   lost: u16,
   harvests: List<(Crop, HalfYear)>,
+  unharvested: List<(Crop, HalfYear)>,
   standing: Sown?,
   works: List<Work>,
 }
@@ -56,6 +57,10 @@ fn field_for(terms: Terms, plot: Plot, name: Str) -> Field {
     hectares: Area.units(Int(plot.kept) + plot.lost),
     surrendered: Area.units(plot.lost),
     harvests: plot.harvests.map(((crop, when)) => Harvest {
+      crop: crop.name,
+      date: terms.date(when),
+    }),
+    unharvested_crops: plot.unharvested.map(((crop, when)) => UnharvestedCrop {
       crop: crop.name,
       date: terms.date(when),
     }),
@@ -121,9 +126,9 @@ fn crop_cents(plot: Plot) -> Int {
   rounded(max(sown.tonnes * 20_000 - 40_000, 0) * plot.lost, 10_000)
 }
 
-// The half years in `year` in which a cereal was harvested, or is due.
+// The half years in `year` in which a cereal was harvested, grazed or plowed in, or is due.
 fn cereals_in(terms: Terms, plot: Plot, year: Int) -> List<Int> {
-  var grown = plot.harvests.map(((crop, when)) => (crop, Int(when)))
+  var grown = (plot.harvests + plot.unharvested).map(((crop, when)) => (crop, Int(when)))
   if plot.standing is some(sown) {
     grown.push((sown.crop, last_half_year + sown.half_years_to_go))
   }

@@ -261,10 +261,12 @@ spec fn is_broken(lease: Tenancy, field: Field, promise: Promise, year: Int) -> 
   is_covered and promise.is_broken_in(year, grown_in(field), lease.first_day, lease.taken_back_on)
 }
 
-// The standing crop counts as grown on the day that it's due.
+// An unharvested crop counts as a harvest of its date, and the standing crop as one of its due day.
 spec fn grown_in(field: Field) -> [Harvest] {
-  standing = field.standing_crop else return field.harvests
-  field.harvests + [Harvest { crop: standing.crop, date: standing.harvest_due }]
+  past = field.harvests
+    + field.unharvested_crops.map(grown => Harvest { crop: grown.crop, date: grown.date })
+  standing = field.standing_crop else return past
+  past + [Harvest { crop: standing.crop, date: standing.harvest_due }]
 }
 
 fn settle_field(lease: Tenancy, field: Field, rent_refund: Money) -> FieldSettlement
@@ -423,6 +425,21 @@ pub proof fn harvesting_the_crop_raises_no_value(
   prove every treatment in before.fields[i].treatments {
     if treatment.applied_on <= before.taken_back_on {
       cents_due(after, after.fields[i], treatment) <= cents_due(before, before.fields[i], treatment)
+    }
+  }
+}
+
+// If two tenancies differ in a field only by its unharvested crops, each treatment there is worth
+// the same.
+pub proof fn unharvested_crops_change_no_value(before: Tenancy, after: Tenancy, i: Int) {
+  require identical(after, Tenancy { ..before, fields: after.fields })
+  require 0 <= i < before.fields.size and i < after.fields.size
+  require after.fields[i]
+    == Field { ..before.fields[i], unharvested_crops: after.fields[i].unharvested_crops }
+
+  claim if settle(before) returns first and settle(after) returns second {
+    every j in 0..before.fields[i].treatments.size {
+      second.fields[i].treatments[j].value == first.fields[i].treatments[j].value
     }
   }
 }

@@ -2,7 +2,7 @@
 import json { Json }
 import time { Date }
 import ./amounts { Hectares, Money }
-import ./crops { Harvest, StandingCrop }
+import ./crops { Harvest, StandingCrop, UnharvestedCrop }
 import ./names { Name }
 import ./rent { Prepayment }
 import ./rotation { Promise }
@@ -25,6 +25,7 @@ pub data Field is Json {
   hectares: Hectares,
   surrendered: Hectares = 0,
   harvests: List<Harvest> = [],  // In any order.
+  unharvested_crops: List<UnharvestedCrop> = [],
   standing_crop: StandingCrop? = none,
   treatments: List<Treatment> = [],
 }
@@ -97,6 +98,7 @@ internal spec fn Tenancy.makes_sense(self) -> Bool {
 spec fn Tenancy.allows_field(self, field: Field) -> Bool {
   @can_settle(field)
     and field.harvests.all(harvest => harvest.date <= @taken_back_on)
+    and field.unharvested_crops.all(grown => grown.date <= @taken_back_on)
     and if field.standing_crop is some(crop) { @taken_back_on <= crop.harvest_due } else { true }
 }
 
