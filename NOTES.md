@@ -8,7 +8,6 @@ SPEC.md is a short brief, so these were decided without the owner.
 - **Does consent count if it was given after the work?** It does, since the spec only asks that it's recorded.
 - **Can a crop that's due after the lease would have ended break a promise?** It can. The tenant sowed it and is paid for it, so its year is charged like any other.
 - **Is a `grow_in` promise for the lease's first year charged if the lease began too late to keep it?** It is. It could be waived or refused instead.
-- **Does a crop that's never harvested, such as grazed clover or green manure, keep a `grow_in` promise?** Only if it's listed as a harvest, which also uses up treatments. The alternative is a new kind of entry in the history.
 - **Is "winter barley" barley?** No. A crop that a promise doesn't list, even a misspelled one, is silently taken as another crop. An agreed list of crops would let it be refused.
 - **Is a harvest, treatment or prepayment that's listed twice a mistake?** Each entry counts, since two can be real. Exact repeats could be refused instead.
 - **Are unlikely dates and amounts refused?** No. A consent can be dated after the land went, a crop can be due many years on, and prepaid rent can exceed the rent for its days.
@@ -21,6 +20,7 @@ SPEC.md is a short brief, so these were decided without the owner.
 4. The tenant pays no rent for land that's gone, and never gets back more rent than was prepaid.
 5. Nobody pays or is paid for a field that the tenant keeps whole.
 6. The settlement adds up: each field's balance is its items less its deductions, and the total is the sum of the fields.
+7. An unharvested crop changes no treatment's value.
 
 ## Other rules
 - A field's crops and treatments cover it evenly. If they don't, as with drains under only the part that's kept, the agent lists it as two fields.
@@ -32,7 +32,7 @@ SPEC.md is a short brief, so these were decided without the owner.
 - A year is used up on each anniversary of the treatment. That of 29 February is 1 March in other years.
 - A treatment from before the lease's first day is valued like any other, since the lease may be a renewal.
 - A standing crop that would cost more to finish than it would sell for is worth nothing. One that's due after the lease's last day is still paid for.
-- For promises, a crop belongs to the calendar year of its harvest, and the standing crop counts as grown in the year that it's due. A year with no harvest listed had no crop.
+- For promises, a crop belongs to the calendar year of its harvest, and the standing crop counts as grown in the year that it's due. An unharvested crop counts exactly as a harvest of its date would, here and in the rules below. A year with none of these listed had no crop.
 - Harvests from before the lease count toward an `at_most` limit, but are never charged.
 - A `grow_in` promise isn't broken if the land is taken back before its year is over.
 - A `grow_in` promise for the lease's first year is kept by any harvest of that year, even one from before the lease. With no such harvest it's broken, however little of that year the lease covered.
@@ -43,7 +43,7 @@ SPEC.md is a short brief, so these were decided without the owner.
   - two fields or two promises have names that match as crop names do
   - a name or a consent's `reference` has nothing that can be seen
   - `taken_back_on`, a prepaid day or a promise's year is outside the lease
-  - a harvest or a treatment is after `taken_back_on`, or a standing crop is due before it
+  - a harvest, an unharvested crop or a treatment is after `taken_back_on`, or a standing crop is due before it
   - a treatment has no table, or a promise names a field that isn't there
   - a table's `percent_left` or a promise's `crops` or `fields` is an empty list, or a limit's `times` isn't less than its `in_years`
   - its JSON has an unknown name, a negative amount or too many decimal places

@@ -8,7 +8,7 @@ A library that settles a farm tenancy when fields are taken back early, and a sm
     tmp/farm-lease examples/hill-farm.json          # a statement for people
     tmp/farm-lease --json examples/hill-farm.json   # the same settlement as JSON
 
-[examples/hill-farm.json](examples/hill-farm.json) uses every kind of input, and [examples/hill-farm.txt](examples/hill-farm.txt) is its statement. [examples/hill-farm-settled.json](examples/hill-farm-settled.json) is what `--json` prints for it. With no file, the command reads standard input. It exits with 1 if the tenancy is refused, 2 for a wrong option or a file that can't be read, and 3 if the settlement couldn't all be written, as to a full disk or a closed pipe.
+[examples/hill-farm.json](examples/hill-farm.json) uses every kind of input but an unharvested crop, and [examples/hill-farm.txt](examples/hill-farm.txt) is its statement. [examples/hill-farm-settled.json](examples/hill-farm-settled.json) is what `--json` prints for it. With no file, the command reads standard input. It exits with 1 if the tenancy is refused, 2 for a wrong option or a file that can't be read, and 3 if the settlement couldn't all be written, as to a full disk or a closed pipe.
 
 ## The library
 
@@ -41,8 +41,9 @@ The names are the same in JSON and in the library. Money has up to two decimal p
 |-|-|
 | The tenancy | `first_day`, `last_day`, `taken_back_on` (the owner's first day), `yearly_rent`, `prepaid_rent`?, `tables`?, `promises`?, and all its `fields`, including those that are kept |
 | A prepayment | `first_day`, `last_day` (both included), `amount` for all the land |
-| A field | `name`, `hectares`, `surrendered`? (in hectares), `harvests`?, `standing_crop`?, `treatments`? |
+| A field | `name`, `hectares`, `surrendered`? (in hectares), `harvests`?, `unharvested_crops`?, `standing_crop`?, `treatments`? |
 | A harvest | `crop`, `date` |
+| An unharvested crop | `crop`, `date` (when it was grazed or plowed in) |
 | A standing crop | `crop`, `harvest_due`, `tonnes_per_hectare`, `price_per_tonne`, `costs_to_come_per_hectare` |
 | A treatment | `kind` (its table's name), `applied_on`, `cost` for the whole field, `consent`? (`given_on`, `reference`) |
 | A table | `needs_consent`, `used_up_by` (`harvest`, `harvest_or_standing_crop` or `year`), `percent_left` |
@@ -50,6 +51,7 @@ The names are the same in JSON and in the library. Money has up to two decimal p
 
 - **A treatment** earns a percentage of what was spent on the surrendered land. `"percent_left": [100, 50, 25]` gives 100% at first, 50% after one harvest or whole year, 25% after two, and then nothing. A table that rises is refused.
 - **A standing crop** earns its yield times its price, less the costs to come, on the surrendered land.
+- **An unharvested crop**, such as grazed clover, keeps or breaks a promise as a harvest would, and uses up no treatment.
 - **A promise's rule** is `{"type": "at_most", "times": 2, "in_years": 3}`, which limits how often its crops are grown, or `{"type": "grow_in", "year": 2025}`, which asks for one of them in that year. Each year in which it's broken is charged on the surrendered land.
 - **Rent** is shared by area, and prepaid rent by days too.
 
@@ -59,10 +61,10 @@ The names are the same in JSON and in the library. Money has up to two decimal p
 
 `settle` is proved never to panic. It's proved to refuse every tenancy whose dates, areas, names or tables don't fit together, as NOTES.md lists, and to refuse no other except as too large. These are proved of every settlement that it returns:
 - **Land.** Surrendered and retained areas add up exactly to the original area, in each field and over the farm.
-- **Treatments.** A treatment earns what its table gives for its field's later harvests, or for its anniversaries. That never exceeds its cost, and never rises when another harvest is added to its field, or when the standing crop is harvested on `taken_back_on` or any later day. The working beside it (its cost on the surrendered land, its steps and its percentage) is right, and is what gave its value.
+- **Treatments.** A treatment earns what its table gives for its field's later harvests, or for its anniversaries. That never exceeds its cost, and never rises when another harvest is added to its field, or when the standing crop is harvested on `taken_back_on` or any later day. Its field's unharvested crops don't change it. The working beside it (its cost on the surrendered land, its steps and its percentage) is right, and is what gave its value.
 - **Consent.** A treatment that needed consent earns nothing unless a consent is recorded.
 - **Crops.** A standing crop earns its sale less the costs to come, on the surrendered land, or nothing if those costs are larger.
-- **Promises.** Each year in which a promise was broken is charged once, at its rate on the surrendered land, and nothing else is. The standing crop counts in the year that it's due. No year that ended before the lease began is charged, and nor is one that isn't over, unless the field has a crop of that year.
+- **Promises.** Each year in which a promise was broken is charged once, at its rate on the surrendered land, and nothing else is. An unharvested crop counts as a harvest of its date, and the standing crop counts in the year that it's due. No year that ended before the lease began is charged, and nor is one that isn't over, unless the field has a crop of that year.
 - **Yearly rent.** It falls in proportion to the area, to the nearest cent, and is nothing if no land is left.
 - **Prepaid rent.** What's unused goes by the days that are left. The surrendered land's share of it is refunded, and the rest is carried forward. The fields' refunds add up exactly to that refund, each is less than a cent from its share by area, and together they're never more than was prepaid.
 - **Kept fields.** A field that's kept whole has no credits and no deductions.

@@ -17,6 +17,12 @@ fn example(changes: [(Str, Str)]) -> Tenancy {
   json.decode_strict<Tenancy>(written)
 }
 
+// The words in which a tenancy is refused, or none if it's settled.
+fn refusal(lease: Tenancy) -> Text? {
+  _ = settle(lease) catch e { return "{e}" }
+  none
+}
+
 test "the standing crop doesn't use up phosphate that's spread on the day the land goes" {
   settled = settle(example([("2025-09-20", "2026-04-01")]))
   phosphate = settled.fields[0].treatments[1]
@@ -55,6 +61,11 @@ test "grazed clover keeps its promise, and uses up no lime" {
   settled = settle(with_grazed_clover("2025-06-10"))
   expect settled.fields[1].treatments[1].value == 700 and settled.fields[1].breaches == []
   expect settled.totals.due_to_tenant == 33_146.81
+}
+
+test "clover can't be grazed after the land has gone" {
+  expect refusal(with_grazed_clover("2026-04-02"))
+    == `field "Brook Meadow": the unharvested crop of 2026-04-02 is after taken_back_on`
 }
 
 test "barley that's plowed in still breaks the limit on cereals, and uses up no lime" {

@@ -32,14 +32,15 @@ pub data Season { year: Year }
 
 pub data Breach is Json { promise: Text, year: Int, deduction: Money }
 
-// What the tenant grew in a field. The standing crop is among these, on the day that it's due.
+// What the tenant grew in a field. Its unharvested crops are among these, and so is the standing
+// crop, on the day that it's due.
 pub data Cropping { harvests: [Harvest], lease_began_on: Date, taken_back_on: Date }
 
 internal fn Promise.covers(self, field_name: Str) -> Bool {
   if @fields is some(listed) { listed.has(field_name) } else { true }
 }
 
-// The rule for a breach, as the claims state it. `grown` includes the standing crop.
+// The rule for a breach, as the claims state it. `grown` is as in a Cropping.
 internal spec fn Promise.is_broken_in(
   self,
   year: Int,

@@ -1,7 +1,7 @@
 // Starting points for the tests of every module.
 import time { Date }
 import ./amounts { Money }
-import ./crops { Harvest, StandingCrop }
+import ./crops { Harvest, StandingCrop, UnharvestedCrop }
 import ./rent { Prepayment }
 import ./rotation { Promise, Rule }
 import ./tenancy { Field, Tenancy }
@@ -31,6 +31,8 @@ pub fn paid(first_day: Str, last_day: Str, amount: Money) -> Prepayment {
 }
 
 pub fn harvest(crop: Str, date: Str) -> Harvest { Harvest { crop, date: day(date) } }
+
+pub fn grazed(crop: Str, date: Str) -> UnharvestedCrop { UnharvestedCrop { crop, date: day(date) } }
 
 // A crop that's worth 1,200 a hectare.
 pub fn standing(crop: Str) -> StandingCrop {

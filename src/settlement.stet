@@ -333,8 +333,11 @@ fn find_breaches(lease: Tenancy, field: Field) -> List<Breach> fails TooLarge {
   claim if succeeds { are_breaches_of(result, lease, field) }
   claim if succeeds and field.surrendered == 0 { result.all(breach => breach.deduction == 0) }
 
+  // A promise is about what was grown, whether or not it was cut.
+  var harvests = field.harvests
+    + field.unharvested_crops.map(grown => Harvest { crop: grown.crop, date: grown.date })
+
   // The tenant chose to sow the standing crop and is paid for it, so it counts as grown.
-  var harvests = copy field.harvests
   if field.standing_crop is some(standing) {
     harvests.push(Harvest { crop: standing.crop, date: standing.harvest_due })
   }

@@ -43,6 +43,7 @@ pub type FieldProblem =
   | no_area
   | surrenders_too_much
   | late_harvest(Date)
+  | late_unharvested_crop(Date)
   | crop_overdue(Date)
   | late_treatment(Date)
   | no_table(kind: Text)
@@ -68,6 +69,7 @@ FieldProblem is Shown {
       :no_area => "it has no area"
       :surrenders_too_much => "more is surrendered than the field's area"
       :late_harvest(date) => "the harvest of {date} is after taken_back_on"
+      :late_unharvested_crop(date) => "the unharvested crop of {date} is after taken_back_on"
       :crop_overdue(date) => "the standing crop is due on {date}, which is before taken_back_on"
       :late_treatment(date) => "the treatment of {date} is after taken_back_on"
       :no_table(kind) => "there's no table for {json.quote(kind)}"
@@ -187,6 +189,10 @@ fn Tenancy.problem_in(self, field: Field) -> FieldProblem? {
   if field.surrendered > field.hectares { return :surrenders_too_much }
   if field.harvests.first_where(harvest => harvest.date > @taken_back_on) is some(harvest) {
     return :late_harvest(harvest.date)
+  }
+
+  if field.unharvested_crops.first_where(grown => grown.date > @taken_back_on) is some(grown) {
+    return :late_unharvested_crop(grown.date)
   }
 
   if field.standing_crop is some(crop) and crop.harvest_due < @taken_back_on {

@@ -1,6 +1,6 @@
 import ./rotation { Season }
 import ./samples {
-  day, harvest, home_field, lease_of, paid, promise, standing, top_field, treatment,
+  day, grazed, harvest, home_field, lease_of, paid, promise, standing, top_field, treatment,
 }
 
 test "land can be taken back on any day of the lease, and on no other" {
@@ -43,6 +43,15 @@ test "a harvest is on or before the day that land is taken back" {
   lease_of([field]).validate()
   field.harvests.push(harvest("kale", "2026-04-02"))
   expect lease_of([field]).validate() fails :in_field("Top", :late_harvest(_))
+}
+
+test "an unharvested crop is on or before the day that land is taken back, and may be repeated" {
+  var field = top_field()
+  field.harvests = [harvest("kale", "2026-04-01")]
+  field.unharvested_crops = [grazed("kale", "2026-04-01"), grazed("kale", "2026-04-01")]
+  lease_of([field]).validate()
+  field.unharvested_crops.push(grazed("kale", "2026-04-02"))
+  expect lease_of([field]).validate() fails :in_field("Top", :late_unharvested_crop(_))
 }
 
 test "a standing crop is due on or after the day that land is taken back" {
