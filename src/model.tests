@@ -4,6 +4,7 @@ import json
 import time { Date }
 import ./amounts { Area, Balance }
 import ./crops { Harvest, StandingCrop, UnharvestedCrop }
+import ./names { Name }
 import ./rotation { Limit, Rule, Season }
 import ./samples { day, halving, lease_of, paid, promise, standing }
 import ./settlement { settle }
@@ -199,6 +200,33 @@ test "a settlement matches the model" (terms: Terms, drawn: List<Plot>) {
   }
 
   expect settled.totals.due_to_tenant.units == due
+}
+
+// Every crop that a plot names, whether or not any of it is surrendered.
+fn crops_in(plot: Plot) -> List<Crop> {
+  var named = (plot.harvests + plot.unharvested).map(((crop, _)) => crop)
+  if plot.standing is some(sown) { named.push(sown.crop) }
+  named
+}
+
+test "agreed crops refuse a farm that names another, and change nothing otherwise" (
+  terms: Terms,
+  drawn: List<Plot>,
+) {
+  plots = drawn.filter(plot => plot.kept > 0 or plot.lost > 0)
+  if plots.all(plot => plot.lost == 0) { return }
+
+  // The promises name wheat and barley.
+  agreed: List<Crop> = each([:wheat, :barley, :beans], [:wheat, :barley], [:barley, :beans])
+  unlisted = lease_for(terms, plots)
+  listed = Tenancy { ..unlisted, crops: agreed.map(crop => Name(" " + crop.name.upper_ascii())) }
+  if plots.flat_map(crops_in).any(crop => not agreed.has(crop)) {
+    expect settle(listed) fails :in_field(_, _)
+  } else if not agreed.has(:wheat) {
+    expect settle(listed) fails :in_promise("Cereals", _)
+  } else {
+    expect settle(listed) == settle(unlisted)
+  }
 }
 
 // The amounts at the ends of a paragraph's lines, below its heading.

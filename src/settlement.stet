@@ -447,6 +447,13 @@ pub proof fn unharvested_crops_change_no_value(before: Tenancy, after: Tenancy, 
   }
 }
 
+// A list of agreed crops can get a tenancy refused, but changes nothing in its settlement.
+pub proof fn agreed_crops_change_no_amount(listed: Tenancy, unlisted: Tenancy) {
+  require identical(unlisted, Tenancy { ..listed, crops: none })
+
+  claim if settle(listed) returns first and settle(unlisted) returns second { first == second }
+}
+
 // Whatever the promises say, the tenant isn't charged for a year that ended before the lease began,
 // or for one that isn't over unless the tenant has a crop of that year.
 pub proof fn no_year_is_charged_unfairly(lease: Tenancy, i: Int) {

@@ -5,7 +5,7 @@ import ./amounts { Hectares, Money }
 import ./crops { Harvest, StandingCrop, UnharvestedCrop }
 import ./names { Name }
 import ./rent { Prepayment }
-import ./rotation { Promise }
+import ./rotation { Crops, Promise }
 import ./treatments { BenefitTable, Treatment }
 
 pub data Tenancy is Json {
@@ -14,6 +14,7 @@ pub data Tenancy is Json {
   taken_back_on: Date,  // The first day on which the owner has the surrendered land.
   yearly_rent: Money,
   prepaid_rent: List<Prepayment> = [],
+  crops: Crops? = none,  // The agreed names. Without them, any name is taken to be a crop.
   tables: Map<Text, BenefitTable> = Map(),  // By the kind of treatment.
   promises: List<Promise> = [],
   fields: List<Field>,
@@ -101,7 +102,19 @@ spec fn Tenancy.allows_field(self, field: Field) -> Bool {
   @can_settle(field)
     and field.harvests.all(harvest => harvest.date <= @taken_back_on)
     and field.unharvested_crops.all(grown => grown.date <= @taken_back_on)
+    and @agrees_to_crops_in(field)
     and if field.standing_crop is some(crop) { @taken_back_on <= crop.harvest_due } else { true }
+}
+
+spec fn Tenancy.agrees_to_crops_in(self, field: Field) -> Bool {
+  field.harvests.all(harvest => @agrees_to(harvest.crop))
+    and field.unharvested_crops.all(grown => @agrees_to(grown.crop))
+    and if field.standing_crop is some(standing) { @agrees_to(standing.crop) } else { true }
+}
+
+spec fn Tenancy.agrees_to(self, crop: Str) -> Bool {
+  agreed = @crops else return true
+  agreed.any(name => names.key(name) == names.key(crop))
 }
 
 internal spec fn Tenancy.has_sound_promises(self) -> Bool {
@@ -113,6 +126,8 @@ spec fn Tenancy.allows_promise(self, promise: Promise) -> Bool {
   if promise.rule is :grow_in(season) {
     if season.year < @first_day.year or season.year > @last_day.year { return false }
   }
+
+  if not promise.crops.all(crop => @agrees_to(crop)) { return false }
 
   listed = promise.fields else return true
   every name in listed { @fields.any(field => field.name == name) }
