@@ -8,7 +8,6 @@ SPEC.md is a short brief, so these were decided without the owner.
 - **Does consent count if it was given after the work?** It does, since the spec only asks that it's recorded.
 - **Can a crop that's due after the lease would have ended break a promise?** It can. The tenant sowed it and is paid for it, so its year is charged like any other.
 - **Is a `grow_in` promise for the lease's first year charged if the lease began too late to keep it?** It is. It could be waived or refused instead.
-- **Is "winter barley" barley?** No. A crop that a promise doesn't list, even a misspelled one, is silently taken as another crop. An agreed list of crops would let it be refused.
 - **Is a harvest, treatment or prepayment that's listed twice a mistake?** Each entry counts, since two can be real. Exact repeats could be refused instead.
 - **Are unlikely dates and amounts refused?** No. A consent can be dated after the land went, a crop can be due many years on, and prepaid rent can exceed the rent for its days.
 - **Can the tenant end up owing money?** Yes. Deductions aren't capped at the compensation.
@@ -21,6 +20,7 @@ SPEC.md is a short brief, so these were decided without the owner.
 5. Nobody pays or is paid for a field that the tenant keeps whole.
 6. The settlement adds up: each field's balance is its items less its deductions, and the total is the sum of the fields.
 7. An unharvested crop changes no treatment's value.
+8. A list of agreed crops can get a tenancy refused, but never changes an amount.
 
 ## Other rules
 - A field's crops and treatments cover it evenly. If they don't, as with drains under only the part that's kept, the agent lists it as two fields.
@@ -45,6 +45,7 @@ SPEC.md is a short brief, so these were decided without the owner.
   - `taken_back_on`, a prepaid day or a promise's year is outside the lease
   - a harvest, an unharvested crop or a treatment is after `taken_back_on`, or a standing crop is due before it
   - a treatment has no table, or a promise names a field that isn't there
-  - a table's `percent_left` or a promise's `crops` or `fields` is an empty list, or a limit's `times` isn't less than its `in_years`
+  - it has agreed `crops`, and a crop in a promise or in any field, even a kept one, matches none of them. An agreed crop may be repeated or unused
+  - the agreed `crops`, a table's `percent_left` or a promise's `crops` or `fields` is an empty list, or a limit's `times` isn't less than its `in_years`
   - its JSON has an unknown name, a negative amount or too many decimal places
   - an amount or an area doesn't fit in 64 bits, counted in cents or square meters

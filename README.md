@@ -39,7 +39,7 @@ The names are the same in JSON and in the library. Money has up to two decimal p
 
 | Record | Has |
 |-|-|
-| The tenancy | `first_day`, `last_day`, `taken_back_on` (the owner's first day), `yearly_rent`, `prepaid_rent`?, `tables`?, `promises`?, and all its `fields`, including those that are kept |
+| The tenancy | `first_day`, `last_day`, `taken_back_on` (the owner's first day), `yearly_rent`, `prepaid_rent`?, `crops`?, `tables`?, `promises`?, and all its `fields`, including those that are kept |
 | A prepayment | `first_day`, `last_day` (both included), `amount` for all the land |
 | A field | `name`, `hectares`, `surrendered`? (in hectares), `harvests`?, `unharvested_crops`?, `standing_crop`?, `treatments`? |
 | A harvest | `crop`, `date` |
@@ -53,7 +53,10 @@ The names are the same in JSON and in the library. Money has up to two decimal p
 - **A standing crop** earns its yield times its price, less the costs to come, on the surrendered land.
 - **An unharvested crop**, such as grazed clover, keeps or breaks a promise as a harvest would, and uses up no treatment.
 - **A promise's rule** is `{"type": "at_most", "times": 2, "in_years": 3}`, which limits how often its crops are grown, or `{"type": "grow_in", "year": 2025}`, which asks for one of them in that year. Each year in which it's broken is charged on the surrendered land.
+- **The agreed `crops`** are the only names that a harvest, an unharvested crop, a standing crop or a promise may use, apart from case, spacing and unseen characters. Any other gets the tenancy refused.
 - **Rent** is shared by area, and prepaid rent by days too.
+
+**Without `crops`, a misspelled crop can silently change the payment.** Any name is then accepted, and "barly" or "winter barley" is taken to be a different crop from "barley". So a broken promise can go uncharged, or a kept one be charged.
 
 [NOTES.md](NOTES.md) has the open questions and the finer rules.
 
@@ -65,6 +68,7 @@ The names are the same in JSON and in the library. Money has up to two decimal p
 - **Consent.** A treatment that needed consent earns nothing unless a consent is recorded.
 - **Crops.** A standing crop earns its sale less the costs to come, on the surrendered land, or nothing if those costs are larger.
 - **Promises.** Each year in which a promise was broken is charged once, at its rate on the surrendered land, and nothing else is. An unharvested crop counts as a harvest of its date, and the standing crop counts in the year that it's due. No year that ended before the lease began is charged, and nor is one that isn't over, unless the field has a crop of that year.
+- **Agreed crops.** A tenancy that's settled with a list of them has just the same settlement without it.
 - **Yearly rent.** It falls in proportion to the area, to the nearest cent, and is nothing if no land is left.
 - **Prepaid rent.** What's unused goes by the days that are left. The surrendered land's share of it is refunded, and the rest is carried forward. The fields' refunds add up exactly to that refund, each is less than a cent from its share by area, and together they're never more than was prepaid.
 - **Kept fields.** A field that's kept whole has no credits and no deductions.

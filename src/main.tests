@@ -132,6 +132,7 @@ test "a value that breaks its own rule is refused" with scenarios {
       `"fields[1].surrendered": must have at most 4 digits after the point`,
     )
     expect_refused(`["clover"]`, "[]", `"promises[1].crops": can't be empty`)
+    expect_refused(`"tables":`, `"crops": [], "tables":`, `"crops": can't be empty`)
     expect_refused("Home Field", " ", `"fields[2].name": can't be blank`)
   })
 }

@@ -74,7 +74,7 @@ pub spec fn is_fair_share(share: Money, refund: Money, part: Int, whole: Int) ->
 // Shares a refund among the fields by their surrendered areas. Rounding each field's share by
 // itself could pay out more than the refund.
 pub fn refund_by_field(refund: Money, fields: [Division]) -> List<Money> {
-  require fields.any(field => field.surrendered > 0)
+  proved require fields.any(field => field.surrendered > 0)
 
   claim result.size == fields.size and result.sum() == refund
   claim every i, field in fields {

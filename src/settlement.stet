@@ -43,6 +43,17 @@ pub fn settle(lease: Tenancy) -> Settlement fails Problem | TooLarge {
   // A tenancy that makes sense is only ever refused for its size, and no other is settled.
   claim (fails Problem) == not lease.makes_sense()
 
+  // So the rules that are claimed of `work_out` hold here too.
+  claim if succeeds { work_out(lease) returns settled and result == settled }
+
+  lease.validate()
+  work_out(lease)
+}
+
+// This never reads the agreed crops, which is why they can't change an amount.
+fn work_out(lease: Tenancy) -> Settlement fails TooLarge {
+  proved require lease.makes_sense()
+
   // No land appears or vanishes, in any field or over the farm.
   claim if succeeds {
     result.fields.size == lease.fields.size and every i, field in lease.fields {
@@ -145,7 +156,6 @@ pub fn settle(lease: Tenancy) -> Settlement fails Problem | TooLarge {
       and result.totals.due_to_tenant == result.totals.credits - result.totals.deductions
   }
 
-  lease.validate()
   divisions = lease.fields.map(divide)
   farm = land.combined(divisions)
   prepaid_rent = rent.prepaid(lease.prepaid_rent, lease.taken_back_on, farm)
@@ -451,7 +461,7 @@ pub proof fn unharvested_crops_change_no_value(before: Tenancy, after: Tenancy, 
 pub proof fn agreed_crops_change_no_amount(listed: Tenancy, unlisted: Tenancy) {
   require identical(unlisted, Tenancy { ..listed, crops: none })
 
-  claim if settle(listed) returns first and settle(unlisted) returns second { first == second }
+  claim if settle(listed) returns first { settle(unlisted) returns second and first == second }
 }
 
 // Whatever the promises say, the tenant isn't charged for a year that ended before the lease began,

@@ -48,8 +48,13 @@ pub type FieldProblem =
   | crop_overdue(Date)
   | late_treatment(Date)
   | no_table(kind: Text)
+  | unknown_crop(name: Text)
 
-pub type PromiseProblem = repeated_name | unknown_field(name: Text) | year_outside_lease
+pub type PromiseProblem =
+  | repeated_name
+  | unknown_field(name: Text)
+  | year_outside_lease
+  | unknown_crop(name: Text)
 
 Problem is Shown {
   fn text(self) -> Text {
@@ -74,6 +79,7 @@ FieldProblem is Shown {
       :crop_overdue(date) => "the standing crop is due on {date}, which is before taken_back_on"
       :late_treatment(date) => "the treatment of {date} is after taken_back_on"
       :no_table(kind) => "there's no table for {json.quote(kind)}"
+      :unknown_crop(name) => "{json.quote(name)} isn't one of the agreed crops"
     }
   }
 }
@@ -84,6 +90,7 @@ PromiseProblem is Shown {
       :repeated_name => "another promise has the same name"
       :unknown_field(name) => "there's no field named {json.quote(name)}"
       :year_outside_lease => "its year is outside the lease"
+      :unknown_crop(name) => "{json.quote(name)} isn't one of the agreed crops"
     }
   }
 }
@@ -96,14 +103,19 @@ internal spec fn Tenancy.makes_sense(self) -> Bool {
     and @fields.all_distinct(field => names.key(field.name))
     and @fields.all(field => @allows_field(field))
     and @has_sound_promises()
+    and @names_only_agreed_crops()
 }
 
 spec fn Tenancy.allows_field(self, field: Field) -> Bool {
   @can_settle(field)
     and field.harvests.all(harvest => harvest.date <= @taken_back_on)
     and field.unharvested_crops.all(grown => grown.date <= @taken_back_on)
-    and @agrees_to_crops_in(field)
     and if field.standing_crop is some(crop) { @taken_back_on <= crop.harvest_due } else { true }
+}
+
+spec fn Tenancy.names_only_agreed_crops(self) -> Bool {
+  @fields.all(field => @agrees_to_crops_in(field))
+    and @promises.all(promise => promise.crops.all(crop => @agrees_to(crop)))
 }
 
 spec fn Tenancy.agrees_to_crops_in(self, field: Field) -> Bool {
@@ -126,8 +138,6 @@ spec fn Tenancy.allows_promise(self, promise: Promise) -> Bool {
   if promise.rule is :grow_in(season) {
     if season.year < @first_day.year or season.year > @last_day.year { return false }
   }
-
-  if not promise.crops.all(crop => @agrees_to(crop)) { return false }
 
   listed = promise.fields else return true
   every name in listed { @fields.any(field => field.name == name) }
@@ -163,6 +173,7 @@ internal fn Tenancy.validate(self) fails Problem {
 
   if not @fields.any(field => field.surrendered > 0) { fail :nothing_surrendered }
   @validate_promises()
+  @validate_crops()
 }
 
 fn Tenancy.validate_promises(self) fails Problem {
@@ -185,6 +196,39 @@ fn Tenancy.validate_promises(self) fails Problem {
       if not field_names.has(name) { fail :in_promise(promise.name, :unknown_field(name)) }
     }
   }
+}
+
+// A misspelled crop would pass for another one, and so hide a broken promise or make one.
+fn Tenancy.validate_crops(self) fails Problem {
+  claim succeeds == @names_only_agreed_crops()
+
+  listed = @crops else return
+  agreed = Set.of(listed.map(crop => names.key(crop)))
+  for i, field in @fields {
+    invariant every k in 0..i { @agrees_to_crops_in(@fields[k]) }
+
+    if field.crop_outside(agreed) is some(crop) { fail :in_field(field.name, :unknown_crop(crop)) }
+  }
+
+  for promise in @promises {
+    if promise.crops.first_where(crop => not agreed.has(names.key(crop))) is some(crop) {
+      fail :in_promise(promise.name, :unknown_crop(crop))
+    }
+  }
+}
+
+// Returns the first crop that the field names whose key isn't one of these.
+fn Field.crop_outside(self, keys: Set<Text>) -> Str? {
+  if @harvests.first_where(harvest => not keys.has(names.key(harvest.crop))) is some(harvest) {
+    return harvest.crop
+  }
+
+  if @unharvested_crops.first_where(grown => not keys.has(names.key(grown.crop))) is some(grown) {
+    return grown.crop
+  }
+
+  standing = try @standing_crop
+  if keys.has(names.key(standing.crop)) { none } else { standing.crop }
 }
 
 internal spec fn Field.has_sound_areas(self) -> Bool { @hectares > 0 and @surrendered <= @hectares }
