@@ -4,6 +4,7 @@
   "taken_back_on": "2026-04-01",
   "yearly_rent": 10000,
   "prepaid_rent": [{"first_day": "2025-10-01", "last_day": "2026-09-30", "amount": 10000}],
+  "crops": ["wheat", "barley", "oats", "clover"],
   "tables": {
     "lime": {"needs_consent": false, "used_up_by": "harvest", "percent_left": [100, 80, 60, 40, 20]},
     "phosphate": {

@@ -75,32 +75,28 @@ test "barley that's plowed in still breaks the limit on cereals, and uses up no 
   expect settled.totals.deductions == 900 and settled.totals.due_to_tenant == 32_806.81
 }
 
-const all_four = `"wheat", "barley", "oats", "clover"`
+const agreed_crops = `"crops": ["wheat", "barley", "oats", "clover"],`
 
-// The tenancy agrees on these crops, and Long Acre's barley is written in this way.
-fn with_agreed_crops(listed: Str, barley: Str) -> Tenancy {
-  example([
-    (`"tables":`, "\"crops\": [{listed}], \"tables\":"),
-    (`"crop": "barley"`, "\"crop\": \"{barley}\""),
-  ])
+fn with_barley_as(written: Str) -> Tenancy {
+  example([(`"crop": "barley"`, "\"crop\": \"{written}\"")])
 }
 
 test "a crop that matches an agreed one is settled as it would be with no list" {
-  expect settle(with_agreed_crops(all_four, " Barley")).totals.due_to_tenant == 32_446.81
+  expect settle(with_barley_as(" Barley")).totals.due_to_tenant == 32_446.81
 }
 
 test "a crop that isn't agreed is refused, with its field" {
   written = each("barly", "winter barley")
-  expect refusal(with_agreed_crops(all_four, written))
+  expect refusal(with_barley_as(written))
     == "field \"Long Acre\": \"{written}\" isn't one of the agreed crops"
 }
 
 test "a promise's crop that isn't agreed is refused, with its promise" {
-  expect refusal(with_agreed_crops(`"wheat", "barley", "clover"`, "barley"))
+  expect refusal(example([(`"oats", "clover"`, `"clover"`)]))
     == `promise "No third cereal in a row": "oats" isn't one of the agreed crops`
 }
 
 test "with no agreed crops, a misspelled one is taken as another crop" {
-  settled = settle(example([(`"crop": "barley"`, `"crop": "barly"`)]))
+  settled = settle(example([(agreed_crops, ""), (`"crop": "barley"`, `"crop": "barly"`)]))
   expect settled.totals.due_to_tenant == 33_346.81
 }

@@ -112,7 +112,7 @@ test "a consent has to be recorded in full, and a table can't be overridden" wit
     consent = "fields[0].treatments[2].consent"
     expect_refused("Owner's letter", " ", "\"{consent}.reference\": can't be blank")
     expect_refused(`"given_on": "2022-06-01", `, "", "\"{consent}.given_on\": is needed")
-    expect_refused(`"phosphate":`, `"drainage":`, `"tables.*, line 19": appears twice`)
+    expect_refused(`"phosphate":`, `"drainage":`, `"tables.*, line 20": appears twice`)
   })
 }
 
@@ -132,7 +132,7 @@ test "a value that breaks its own rule is refused" with scenarios {
       `"fields[1].surrendered": must have at most 4 digits after the point`,
     )
     expect_refused(`["clover"]`, "[]", `"promises[1].crops": can't be empty`)
-    expect_refused(`"tables":`, `"crops": [], "tables":`, `"crops": can't be empty`)
+    expect_refused(`["wheat", "barley", "oats", "clover"]`, "[]", `"crops": can't be empty`)
     expect_refused("Home Field", " ", `"fields[2].name": can't be blank`)
   })
 }
