@@ -100,3 +100,36 @@ test "with no agreed crops, a misspelled one is taken as another crop" {
   settled = settle(example([(agreed_crops, ""), (`"crop": "barley"`, `"crop": "barly"`)]))
   expect settled.totals.due_to_tenant == 33_346.81
 }
+
+// Long Acre has one more harvest on the day of its barley. Any crop is allowed.
+fn with_second_harvest(crop: Str) -> Tenancy {
+  var lease = example([(agreed_crops, "")])
+  lease.fields[0].harvests.push(harvest(crop, "2025-07-28"))
+  lease
+}
+
+test "a harvest that's listed twice is refused, with its field and date" {
+  expect refusal(with_second_harvest(each("barley", "Barley")))
+    == `field "Long Acre": the harvest of 2025-07-28 is listed twice`
+}
+
+test "harvests of different crops on one day each count" {
+  settled = settle(with_second_harvest("peas"))
+  expect settled.fields[0].treatments[0].value == 720 and settled.totals.due_to_tenant == 32_086.81
+}
+
+// Brook Meadow's drainage has a consent of this day.
+fn with_consent(date: Str) -> Tenancy {
+  example([("6400}", "6400, \"consent\": \{\"given_on\": \"{date}\", \"reference\": \"letter\"}}")])
+}
+
+test "a consent counts up to the lease's last day" {
+  settled = settle(with_consent("2030-09-30"))
+  expect settled.fields[1].treatments[0].value == 2520 and settled.totals.due_to_tenant == 34_966.81
+}
+
+test "a consent from after the lease is refused, with its field and date" {
+  date = each("2030-10-01", "2062-06-01")
+  expect refusal(with_consent(date))
+    == "field \"Brook Meadow\": the consent of {date} is after last_day"
+}
