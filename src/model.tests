@@ -6,7 +6,7 @@ import ./amounts { Area, Balance }
 import ./crops { Harvest, StandingCrop, UnharvestedCrop }
 import ./names { Name }
 import ./rotation { Limit, Rule, Season }
-import ./samples { day, halving, lease_of, paid, promise, standing }
+import ./samples { day, halving, lease_of, paid, promise, standing, top_field }
 import ./settlement { settle }
 import ./statement
 import ./tenancy { Field, Tenancy }
@@ -170,9 +170,35 @@ fn refund_cents(refund: Int, plots: [Plot]) -> List<Int> {
   shares
 }
 
+// A field with no area is refused, as is a tenancy that surrenders nothing. See tenancy.tests. So
+// is a harvest that's listed twice, which has the next test.
+fn sound_plots(drawn: [Plot]) -> List<Plot> {
+  drawn
+    .filter(plot => plot.kept > 0 or plot.lost > 0)
+    .map(plot => Plot { ..plot, harvests: Set.of(plot.harvests).keys() })
+}
+
+test "a field is refused just if it lists a harvest twice, anywhere in its history" (
+  terms: Terms,
+  drawn: Plot,
+) {
+  // The field is kept, and every other harvest is typed in capitals.
+  plot = Plot { ..drawn, kept: 1, lost: 0 }
+  var lease = lease_for(terms, [plot])
+  lease.fields.push(top_field())
+  for i, edit harvest in lease.fields[0].harvests {
+    if i % 2 == 1 { harvest.crop = harvest.crop.upper_ascii() }
+  }
+
+  if plot.harvests.any(entry => plot.harvests.count(other => other == entry) > 1) {
+    expect settle(lease) fails :in_field("Field 0", _)
+  } else {
+    _ = settle(lease)
+  }
+}
+
 test "a settlement matches the model" (terms: Terms, drawn: List<Plot>) {
-  // A field with no area is refused, as is a tenancy that surrenders nothing. See tenancy.tests.
-  plots = drawn.filter(plot => plot.kept > 0 or plot.lost > 0)
+  plots = sound_plots(drawn)
   lost = plots.sum(plot => plot.lost)
   if lost == 0 { return }
 
@@ -213,7 +239,7 @@ test "agreed crops refuse a farm that names another, and change nothing otherwis
   terms: Terms,
   drawn: List<Plot>,
 ) {
-  plots = drawn.filter(plot => plot.kept > 0 or plot.lost > 0)
+  plots = sound_plots(drawn)
   if plots.all(plot => plot.lost == 0) { return }
 
   // The promises name wheat and barley.
@@ -241,7 +267,7 @@ test "the statement's lines add up to each balance, and those to the payment" (
   terms: Terms,
   drawn: List<Plot>,
 ) {
-  plots = drawn.filter(plot => plot.kept > 0 or plot.lost > 0)
+  plots = sound_plots(drawn)
   if plots.all(plot => plot.lost == 0) { return }
 
   settled = settle(lease_for(terms, plots))

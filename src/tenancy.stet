@@ -6,7 +6,7 @@ import ./crops { Harvest, StandingCrop, UnharvestedCrop }
 import ./names { Name }
 import ./rent { Prepayment }
 import ./rotation { Crops, Promise }
-import ./treatments { BenefitTable, Treatment }
+import ./treatments { BenefitTable, Consent, Treatment }
 
 pub data Tenancy is Json {
   first_day: Date,
@@ -109,8 +109,14 @@ internal spec fn Tenancy.makes_sense(self) -> Bool {
 spec fn Tenancy.allows_field(self, field: Field) -> Bool {
   @can_settle(field)
     and field.harvests.all(harvest => harvest.date <= @taken_back_on)
+    and field.harvests.all_distinct(harvest => (harvest.date, names.key(harvest.crop)))
     and field.unharvested_crops.all(grown => grown.date <= @taken_back_on)
+    and field.treatments.all(treatment => @allows_consent(treatment.consent))
     and if field.standing_crop is some(crop) { @taken_back_on <= crop.harvest_due } else { true }
+}
+
+spec fn Tenancy.allows_consent(self, consent: Consent?) -> Bool {
+  if consent is some(given) { given.given_on <= @last_day } else { true }
 }
 
 spec fn Tenancy.names_only_agreed_crops(self) -> Bool {
