@@ -8,8 +8,7 @@ SPEC.md is a short brief, so these were decided without the owner.
 - **Does consent count if it was given after the work?** It does, since the spec only asks that it's recorded.
 - **Can a crop that's due after the lease would have ended break a promise?** It can. The tenant sowed it and is paid for it, so its year is charged like any other.
 - **Is a `grow_in` promise for the lease's first year charged if the lease began too late to keep it?** It is. It could be waived or refused instead.
-- **Is a harvest, treatment or prepayment that's listed twice a mistake?** Each entry counts, since two can be real. Exact repeats could be refused instead.
-- **Are unlikely dates and amounts refused?** No. A consent can be dated after the land went, a crop can be due many years on, and prepaid rent can exceed the rent for its days.
+- **Are unlikely dates and amounts refused?** No. A consent can be dated after the land went, up to `last_day`, a crop can be due many years on, and prepaid rent can exceed the rent for its days.
 - **Can the tenant end up owing money?** Yes. Deductions aren't capped at the compensation.
 
 ## Rules that must always hold
@@ -29,6 +28,7 @@ SPEC.md is a short brief, so these were decided without the owner.
 - Prepayments may overlap, as installments do. What's unused on the retained land is carried forward, and isn't part of the payment.
 - A harvest on the day of a treatment doesn't use it up. Each later harvest does, even two in a year.
 - A standing crop never uses up a treatment that was applied on `taken_back_on`, whenever it's due.
+- Harvests of different crops on one day each count, as do repeated treatments and prepayments. A repeated unharvested crop is accepted, and changes nothing.
 - A year is used up on each anniversary of the treatment. That of 29 February is 1 March in other years.
 - A treatment from before the lease's first day is valued like any other, since the lease may be a renewal.
 - A standing crop that would cost more to finish than it would sell for is worth nothing. One that's due after the lease's last day is still paid for.
@@ -44,6 +44,8 @@ SPEC.md is a short brief, so these were decided without the owner.
   - a name or a consent's `reference` has nothing that can be seen
   - `taken_back_on`, a prepaid day or a promise's year is outside the lease
   - a harvest, an unharvested crop or a treatment is after `taken_back_on`, or a standing crop is due before it
+  - a field has two harvests with the same date and matching crop names
+  - a consent is dated after `last_day`, whether or not it's needed
   - a treatment has no table, or a promise names a field that isn't there
   - it has agreed `crops`, and a crop in a promise or in any field, even a kept one, matches none of them. An agreed crop may be repeated or unused
   - the agreed `crops`, a table's `percent_left` or a promise's `crops` or `fields` is an empty list, or a limit's `times` isn't less than its `in_years`

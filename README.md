@@ -62,7 +62,7 @@ The names are the same in JSON and in the library. Money has up to two decimal p
 
 ## What's proved, and what's tested
 
-`settle` is proved never to panic. It's proved to refuse every tenancy whose dates, areas, names or tables don't fit together, as NOTES.md lists, and to refuse no other except as too large. These are proved of every settlement that it returns:
+`settle` is proved never to panic. It's proved to refuse every tenancy whose dates, areas, names, crops or tables don't fit together, or that repeats a harvest, as NOTES.md lists, and to refuse no other except as too large. These are proved of every settlement that it returns:
 - **Land.** Surrendered and retained areas add up exactly to the original area, in each field and over the farm.
 - **Treatments.** A treatment earns what its table gives for its field's later harvests, or for its anniversaries. That never exceeds its cost, and never rises when another harvest is added to its field, or when the standing crop is harvested on `taken_back_on` or any later day. Its field's unharvested crops don't change it. The working beside it (its cost on the surrendered land, its steps and its percentage) is right, and is what gave its value.
 - **Consent.** A treatment that needed consent earns nothing unless a consent is recorded.
@@ -75,7 +75,7 @@ The names are the same in JSON and in the library. Money has up to two decimal p
 - **Totals.** Each field's totals are the sums of its items, and the farm's are the sums of the fields'.
 
 The proofs start at a `Tenancy` and stop at a `Settlement`. They rely on the standard library for dates and decimals, and assume that memory doesn't run out and that `names.key` always returns. These are only tested:
-- Which spellings count as the same name. The proofs about crops and repeated names take `names.key` on trust.
+- Which spellings count as the same name. The proofs about crops, repeated names and repeated harvests take `names.key` on trust.
 - That only an amount or an area beyond 64 bits is refused as too large. The proofs alone would allow any tenancy to be.
 - Which fields get the spare cents of a refund.
 - Which problem a refusal names, and its words.

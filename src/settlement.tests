@@ -173,3 +173,11 @@ test "a treatment gains nothing when the crop that's due on its day is harvested
   lease.tables["phosphate"] = samples.halving(:harvest_or_standing_crop)
   expect settle(lease).fields.map(field => field.treatments[0].value) == [960, 960]
 }
+
+test "a treatment or a prepayment that's listed twice counts twice" {
+  lime = treatment("lime", "2025-09-01", 700)
+  payment = paid("2026-04-01", "2026-09-30", 100)
+  var lease = lease_of([Field { ..top_field(), treatments: [lime, lime] }])
+  lease.prepaid_rent = [payment, payment]
+  expect settle(lease).totals.due_to_tenant == 1600
+}

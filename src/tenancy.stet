@@ -44,10 +44,12 @@ pub type FieldProblem =
   | no_area
   | surrenders_too_much
   | late_harvest(Date)
+  | repeated_harvest(Date)
   | late_unharvested_crop(Date)
   | crop_overdue(Date)
   | late_treatment(Date)
   | no_table(kind: Text)
+  | late_consent(Date)
   | unknown_crop(name: Text)
 
 pub type PromiseProblem =
@@ -75,10 +77,12 @@ FieldProblem is Shown {
       :no_area => "it has no area"
       :surrenders_too_much => "more is surrendered than the field's area"
       :late_harvest(date) => "the harvest of {date} is after taken_back_on"
+      :repeated_harvest(date) => "the harvest of {date} is listed twice"
       :late_unharvested_crop(date) => "the unharvested crop of {date} is after taken_back_on"
       :crop_overdue(date) => "the standing crop is due on {date}, which is before taken_back_on"
       :late_treatment(date) => "the treatment of {date} is after taken_back_on"
       :no_table(kind) => "there's no table for {json.quote(kind)}"
+      :late_consent(date) => "the consent of {date} is after last_day"
       :unknown_crop(name) => "{json.quote(name)} isn't one of the agreed crops"
     }
   }
@@ -256,6 +260,7 @@ fn Tenancy.problem_in(self, field: Field) -> FieldProblem? {
     return :late_harvest(harvest.date)
   }
 
+  if field.repeated_harvest() is some(date) { return :repeated_harvest(date) }
   if field.unharvested_crops.first_where(grown => grown.date > @taken_back_on) is some(grown) {
     return :late_unharvested_crop(grown.date)
   }
@@ -267,6 +272,29 @@ fn Tenancy.problem_in(self, field: Field) -> FieldProblem? {
   for treatment in field.treatments {
     if treatment.applied_on > @taken_back_on { return :late_treatment(treatment.applied_on) }
     if not @tables.has(treatment.kind) { return :no_table(treatment.kind) }
+    if treatment.consent is some(consent) and consent.given_on > @last_day {
+      return :late_consent(consent.given_on)
+    }
+  }
+
+  none
+}
+
+// Returns the date of a harvest that's listed twice, which would use up the treatments twice.
+fn Field.repeated_harvest(self) -> Date? {
+  claim (result is none)
+    == @harvests.all_distinct(harvest => (harvest.date, names.key(harvest.crop)))
+
+  var seen = Set<(Date, Text)>()
+  for i, harvest in @harvests {
+    invariant every entry in seen {
+      any k in 0..i { (@harvests[k].date, names.key(@harvests[k].crop)) == entry }
+    }
+
+    invariant every k in 0..i { seen.has((@harvests[k].date, names.key(@harvests[k].crop))) }
+    invariant @harvests[..i].all_distinct(done => (done.date, names.key(done.crop)))
+
+    if not seen.add((harvest.date, names.key(harvest.crop))) { return harvest.date }
   }
 
   none
