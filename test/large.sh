@@ -1,6 +1,7 @@
 #!/bin/sh
 # Settles an estate far larger than a real one: 20,000 fields, each with 25 harvests and 10
-# treatments. It runs the built program, $PROGRAM, in an empty folder.
+# treatments. Then it settles one field with a very long history and as many agreed crops. It runs
+# the built program, $PROGRAM, in an empty folder.
 set -eu
 
 awk 'BEGIN {
@@ -32,3 +33,25 @@ awk 'BEGIN {
 grep -q 'The owner pays the tenant  *14,000,000.00$' statement
 "$PROGRAM" --json estate.json > settlement.json
 grep -q '"due_to_tenant": 14000000.00' settlement.json
+
+# The field has 200,000 crops, each of which is agreed, harvested and grazed on the same day.
+awk 'function list(format) {
+  for (crop = 1; crop <= 200000; crop++) printf "%s" format, (crop > 1 ? "," : ""), crop
+}
+BEGIN {
+  entry = "{\"crop\": \"Crop %d\", \"date\": \"2025-08-01\"}"
+  print "{\"first_day\": \"2000-10-01\", \"last_day\": \"2030-09-30\","
+  print "\"taken_back_on\": \"2026-04-01\", \"yearly_rent\": 1000, \"crops\": ["
+  list("\"crop %d\"")
+  print "], \"promises\": [{\"name\": \"Rest\", \"crops\": [\"crop 7\"],"
+  print "  \"deduction_per_hectare\": 10,"
+  print "  \"rule\": {\"type\": \"at_most\", \"times\": 0, \"in_years\": 1}}],"
+  print "\"fields\": [{\"name\": \"Trials\", \"hectares\": 10, \"surrendered\": 5, \"harvests\": ["
+  list(entry)
+  print "], \"unharvested_crops\": ["
+  list(entry)
+  print "]}]}"
+}' > trials.json
+
+"$PROGRAM" trials.json > statement
+grep -q 'The tenant pays the owner  *50.00$' statement
