@@ -1,15 +1,7 @@
 # Notes
 
 ## Open questions about the spec
-SPEC.md is a short brief, so these were decided without the owner.
-- **Is the rent the same on every hectare?** It's taken to be. A lease has one yearly rent, and both it and prepaid rent are shared by area, whatever the land's quality.
-- **How is a standing crop valued?** At what it's expected to sell for, less the costs still to come, and not at what the tenant has spent on it.
-- **Does a standing crop use up a treatment?** The tenant is paid for that crop, so paying in full for the fertilizer under it may pay twice. Each agreed table says whether it counts.
-- **Does consent count if it was given after the work?** It does, since the spec only asks that it's recorded.
-- **Can a crop that's due after the lease would have ended break a promise?** It can. The tenant sowed it and is paid for it, so its year is charged like any other.
-- **Is a `grow_in` promise for the lease's first year charged if the lease began too late to keep it?** It is. It could be waived or refused instead.
-- **Are unlikely dates and amounts refused?** No. A consent can be dated after the land went, up to `last_day`, a crop can be due many years on, and prepaid rent can exceed the rent for its days.
-- **Can the tenant end up owing money?** Yes. Deductions aren't capped at the compensation.
+None.
 
 ## Rules that must always hold
 1. No land appears or vanishes: the surrendered and retained areas add up exactly to the original area, in each field and over the farm.
@@ -24,19 +16,23 @@ SPEC.md is a short brief, so these were decided without the owner.
 ## Other rules
 - A field's crops and treatments cover it evenly. If they don't, as with drains under only the part that's kept, the agent lists it as two fields.
 - Each step that a person would write down is rounded to the nearest cent, with a half going up: a treatment's cost on the surrendered land and then its value, a crop's sale per hectare and then its value, each prepayment's unused part and then the refund, each deduction, and the fall in rent.
+- A lease has one yearly rent, and both it and prepaid rent are shared by area, whatever the land's quality.
 - The fields' rent refunds add up exactly to the whole refund. A spare cent goes to the field that lost most by rounding, or to the earlier of two.
-- Prepayments may overlap, as installments do. What's unused on the retained land is carried forward, and isn't part of the payment.
+- Prepayments may overlap, as installments do, and may exceed the rent for their days. What's unused on the retained land is carried forward, and isn't part of the payment.
 - A harvest on the day of a treatment doesn't use it up. Each later harvest does, even two in a year.
-- A standing crop never uses up a treatment that was applied on `taken_back_on`, whenever it's due.
+- Each table says whether a standing crop uses up a treatment. It never uses up one that was applied on `taken_back_on`, whenever it's due.
 - Harvests of different crops on one day each count, as do repeated treatments and prepayments. A repeated unharvested crop is accepted, and changes nothing.
 - A year is used up on each anniversary of the treatment. That of 29 February is 1 March in other years.
 - A treatment from before the lease's first day is valued like any other, since the lease may be a renewal.
-- A standing crop that would cost more to finish than it would sell for is worth nothing. One that's due after the lease's last day is still paid for.
+- Consent counts if it's given after the work, even after `taken_back_on`.
+- A standing crop is valued at its sale less the costs to come, and not at what the tenant has spent on it. One that would cost more to finish than it would sell for is worth nothing.
+- A standing crop may be due on `taken_back_on` or any later day. One that's due after the lease's last day is still paid for, and can break a promise.
 - For promises, a crop belongs to the calendar year of its harvest, and the standing crop counts as grown in the year that it's due. An unharvested crop counts exactly as a harvest of its date would, here and in the rules below. A year with none of these listed had no crop.
 - Harvests from before the lease count toward an `at_most` limit, but are never charged.
 - A `grow_in` promise isn't broken if the land is taken back before its year is over.
-- A `grow_in` promise for the lease's first year is kept by any harvest of that year, even one from before the lease. With no such harvest it's broken, however little of that year the lease covered.
+- A `grow_in` promise for the lease's first year is kept by any harvest of that year, even one from before the lease. With no such harvest it's broken and charged, however late in that year the lease began.
 - Crop names match whatever their case, the spaces around their words, and any characters that can't be seen. A treatment's `kind` and a promise's `fields` have to be spelled exactly.
+- Deductions aren't capped at the compensation, so the tenant can end up owing money.
 - A field that's kept whole is in the JSON with its items at zero, and is one line of the statement.
 - A tenancy is refused, with the first problem found, if:
   - it surrenders no land, or a field has no area or surrenders more than it has

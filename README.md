@@ -58,7 +58,9 @@ The names are the same in JSON and in the library. Money has up to two decimal p
 
 **Without `crops`, a misspelled crop can silently change the payment.** Any name is then accepted, and "barly" or "winter barley" is taken to be a different crop from "barley". So a broken promise can go uncharged, or a kept one be charged.
 
-[NOTES.md](NOTES.md) has the open questions and the finer rules.
+**A promise's year is a calendar year,** and not a year of the lease. If a lease begins in October 2020, a `grow_in` promise for 2020 is charged unless the field had the crop by the end of that December. For a crop that's sown that autumn and harvested the next summer, write 2021.
+
+[NOTES.md](NOTES.md) has the finer rules.
 
 ## What's proved, and what's tested
 
