@@ -12,12 +12,16 @@ None.
 6. The settlement adds up: each field's balance is its items less its deductions, and the total is the sum of the fields.
 7. An unharvested crop changes no treatment's value.
 8. A list of agreed crops can get a tenancy refused, but never changes an amount.
+9. The fields' rents add up exactly to the farm's, before and after. A field that's kept whole loses none of its rent, and one that's wholly surrendered keeps none.
+10. A fixed rent that's kept whole stays exactly as agreed, whatever other land goes.
+11. Fixed rents and rates change no crop, treatment or deduction. With neither, the fall in the farm's rent and every refund go by area.
 
 ## Other rules
 - A field's crops and treatments cover it evenly. If they don't, as with drains under only the part that's kept, the agent lists it as two fields.
-- Each step that a person would write down is rounded to the nearest cent, with a half going up: a treatment's cost on the surrendered land and then its value, a crop's sale per hectare and then its value, each prepayment's unused part and then the refund, each deduction, and the fall in rent.
-- A lease has one yearly rent, and both it and prepaid rent are shared by area, whatever the land's quality.
-- The fields' rent refunds add up exactly to the whole refund. A spare cent goes to the field that lost most by rounding, or to the earlier of two.
+- Each step that a person would write down is rounded to the nearest cent, with a half going up: a treatment's cost on the surrendered land and then its value, a crop's sale per hectare and then its value, each prepayment's unused part and then the refund, each deduction, the fall in each fixed rent, the farm's fall in shared rent, and the total of the rates.
+- The fall in the shared rent is divided among its fields by surrendered hectares times rate, and what's left by retained hectares times rate. With no rates, both go by area. A field's rent before is the sum of the two, so it can move by a cent or so with the land that goes.
+- If any field gives a fixed rent or a rate, even of 0, the refund is the unused prepaid rent times the farm's reduction, divided by `yearly_rent`, and it's divided among the fields by their reductions. Otherwise both go by surrendered area.
+- The fields' parts of a refund, of the fall in the shared rent and of what's left of it each add up exactly to the whole. A spare cent goes to the field that lost most by rounding, or to the earlier of two.
 - Prepayments may overlap, as installments do, and may exceed the rent for their days. What's unused on the retained land is carried forward, and isn't part of the payment.
 - A harvest on the day of a treatment doesn't use it up. Each later harvest does, even two in a year.
 - Each table says whether a standing crop uses up a treatment. It never uses up one that was applied on `taken_back_on`, whenever it's due.
@@ -33,7 +37,7 @@ None.
 - A `grow_in` promise for the lease's first year is kept by any harvest of that year, even one from before the lease. With no such harvest it's broken and charged, however late in that year the lease began.
 - Crop names match whatever their case, the spaces around their words, and any characters that can't be seen. A treatment's `kind` and a promise's `fields` have to be spelled exactly.
 - Deductions aren't capped at the compensation, so the tenant can end up owing money.
-- A field that's kept whole is in the JSON with its items at zero, and is one line of the statement.
+- A field that's kept whole is in the JSON with its items at zero. The statement has one line for its area, and one for its rent.
 - A tenancy is refused, with the first problem found, if:
   - it surrenders no land, or a field has no area or surrenders more than it has
   - two fields or two promises have names that match as crop names do
@@ -44,6 +48,11 @@ None.
   - a consent is dated after `last_day`, whether or not it's needed
   - a treatment has no table, or a promise names a field that isn't there
   - it has agreed `crops`, and a crop in a promise or in any field, even a kept one, matches none of them. An agreed crop may be repeated or unused
+  - a field gives both `fixed_rent` and `rent_per_hectare`
+  - of the fields with no fixed rent, some have a rate and some don't. The first that doesn't is named
+  - the fixed rents come to more than `yearly_rent`. Both sums are given, unless the first doesn't fit in 64 bits
+  - there's shared rent above 0 and no field to carry it, because all are fixed or every rate is 0. The amount is given
+  - `yearly_rent` is 0 and any field gives either amount, even of 0
   - the agreed `crops`, a table's `percent_left` or a promise's `crops` or `fields` is an empty list, or a limit's `times` isn't less than its `in_years`
   - its JSON has an unknown name, a negative amount or too many decimal places
-  - an amount or an area doesn't fit in 64 bits, counted in cents or square meters
+  - an amount or an area doesn't fit in 64 bits, counted in cents or square meters. The total of the rates is such an amount
