@@ -38,6 +38,51 @@ pub fn share(amount: Money, part: Int, whole: Int) -> Money {
   amount.mul_div(part, whole, :half_up) else never
 }
 
+// What something counts for when an amount is split. An area times a rate can outgrow an Int.
+pub type Portion = i128 where it >= 0
+
+// Whether `share` is less than a cent from `part / whole` of the amount. No part gets no share.
+pub spec fn is_fair_share(share: Money, cents: Int, part: Int, whole: Int) -> Bool {
+  if part == 0 { share == 0 } else { -whole < share.units * whole - cents * part < whole }
+}
+
+// Splits an amount by portions, which come to `whole`. Rounding each share by itself could pay out
+// more than the amount, so each is rounded down. The spare cents go to the shares that lost most by
+// that, or to the earlier of two. Decimal.split_by_weights does the same, but only takes Ints.
+pub fn split(amount: Money, portions: [Portion], whole: Portion) -> List<Money> {
+  proved require whole == portions.sum() and (whole > 0 or amount == 0)
+
+  claim result.size == portions.size and result.sum() == amount
+  claim every i, portion in portions { is_fair_share(result[i], amount.units, portion, whole) }
+
+  if amount == 0 { return List.filled(portions.size, amount) }
+
+  var shares = List<Money>(), losses = List<i128>()
+  for portion in portions {
+    (share, loss) = share_rounded_down(amount, portion, whole)
+    shares.push(share)
+    losses.push(loss)
+  }
+
+  spare = (amount - shares.sum()).units
+  var losers = List.filled_by(losses.size, i => i).filter(i => losses[i] > 0)
+  losers.sort_by(i => -losses[i])
+  for i in losers[..spare] { shares[i] += 0.01 }
+  shares
+}
+
+// Returns `part / whole` of the amount, and what rounding took off it, in `whole`ths of a cent.
+fn share_rounded_down(amount: Money, part: Portion, whole: Portion) -> (Money, i128) {
+  proved require part <= whole and whole > 0
+
+  claim result.0.units * whole + result.1 == amount.units * part and 0 <= result.1 < whole
+
+  cents = i128(amount.units).mul_div(part, whole, :floor) else never
+
+  // The products may wrap, but their difference is exact, since it's less than `whole`.
+  (Balance.units(Int(cents)), i128(amount.units) *% part -% cents *% whole)
+}
+
 // Returns what a rate comes to over an area, to the nearest cent.
 pub fn for_area(per_hectare: Money, area: Hectares) -> Money fails TooLarge {
   claim if succeeds {

@@ -1,7 +1,7 @@
 // Shares the rent between the land that's surrendered and the land that's left, by area.
 import json { Json }
 import time { Date }
-import ./amounts { Balance, Money, TooLarge, is_nearest, nearest }
+import ./amounts { Money, Portion, TooLarge, is_fair_share, is_nearest, nearest }
 import ./land { Division }
 
 pub data YearlyRent is Json { before: Money, reduction: Money, after: Money }
@@ -66,26 +66,20 @@ pub fn prepaid(payments: [Prepayment], taken_back_on: Date, farm: Division) -> P
   PrepaidRent { unused, refunded, carried_forward: unused - refunded }
 }
 
-// Whether `share` is less than a cent from `part / whole` of the refund.
-pub spec fn is_fair_share(share: Money, refund: Money, part: Int, whole: Int) -> Bool {
-  -whole < share.units * whole - refund.units * part < whole
-}
-
-// Shares a refund among the fields by their surrendered areas. Rounding each field's share by
-// itself could pay out more than the refund.
-pub fn refund_by_field(refund: Money, fields: [Division]) -> List<Money> {
-  proved require fields.any(field => field.surrendered > 0)
+// Shares a refund among the fields by their surrendered areas.
+pub fn refund_by_field(refund: Money, fields: [Division], farm: Division) -> List<Money> {
+  proved require farm.surrendered == fields.sum(field => field.surrendered)
+  proved require farm.surrendered > 0
 
   claim result.size == fields.size and result.sum() == refund
   claim every i, field in fields {
     if field.surrendered == 0 { result[i] == 0 }
   }
 
-  spec all_surrendered = fields.sum(field => field.surrendered.units)
   claim every i, field in fields {
-    is_fair_share(result[i], refund, field.surrendered.units, all_surrendered)
+    is_fair_share(result[i], refund.units, field.surrendered.units, farm.surrendered.units)
   }
 
-  shares = Balance(refund).split_by_weights(fields.map(field => field.surrendered.units)) else never
-  shares.map(share => Money(share))
+  portions = fields.map(field => Portion(field.surrendered.units))
+  amounts.split(refund, portions, farm.surrendered.units)
 }

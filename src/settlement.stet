@@ -127,9 +127,9 @@ fn work_out(lease: Tenancy) -> Settlement fails TooLarge {
 
   claim if succeeds {
     every i, field in lease.fields {
-      rent.is_fair_share(
+      amounts.is_fair_share(
         result.fields[i].rent_refund,
-        result.prepaid_rent.refunded,
+        result.prepaid_rent.refunded.units,
         field.surrendered.units,
         result.hectares.surrendered.units,
       )
@@ -159,7 +159,7 @@ fn work_out(lease: Tenancy) -> Settlement fails TooLarge {
   divisions = lease.fields.map(divide)
   farm = land.combined(divisions)
   prepaid_rent = rent.prepaid(lease.prepaid_rent, lease.taken_back_on, farm)
-  refunds = rent.refund_by_field(prepaid_rent.refunded, divisions)
+  refunds = rent.refund_by_field(prepaid_rent.refunded, divisions, farm)
 
   var fields = List<FieldSettlement>()
   for i, field in lease.fields {
