@@ -4,6 +4,7 @@ pub module
 
 import ./src/amounts
 import ./src/crops
+import ./src/field_rents
 import ./src/land
 import ./src/names
 import ./src/rent
@@ -55,7 +56,7 @@ pub type CropItem = crops.CropItem
 pub type TreatmentItem = treatments.TreatmentItem
 pub type Breach = rotation.Breach
 pub type PrepaidRent = rent.PrepaidRent
-pub type YearlyRent = rent.YearlyRent
+pub type YearlyRent = field_rents.YearlyRent
 
 // Why it refuses a tenancy.
 pub type Problem = tenancy.Problem

@@ -8,6 +8,11 @@
         "surrendered": 12.0000,
         "retained": 0.0000
       },
+      "yearly_rent": {
+        "before": 3000.00,
+        "reduction": 3000.00,
+        "after": 0.00
+      },
       "rent_refund": 1504.11,
       "standing_crop": {
         "crop": "wheat",
@@ -66,6 +71,11 @@
         "surrendered": 3.5000,
         "retained": 4.5000
       },
+      "yearly_rent": {
+        "before": 2000.00,
+        "reduction": 875.00,
+        "after": 1125.00
+      },
       "rent_refund": 438.70,
       "treatments": [
         {
@@ -92,6 +102,11 @@
         "original": 20.0000,
         "surrendered": 0.0000,
         "retained": 20.0000
+      },
+      "yearly_rent": {
+        "before": 5000.00,
+        "reduction": 0.00,
+        "after": 5000.00
       },
       "rent_refund": 0.00,
       "treatments": [],

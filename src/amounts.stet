@@ -26,7 +26,7 @@ pub spec fn nearest(exact: Int, divisor: Int) -> Int {
 }
 
 // Returns `part / whole` of the amount, to the nearest cent.
-pub fn share(amount: Money, part: Int, whole: Int) -> Money {
+pub fn share(amount: Money, part: i128, whole: i128) -> Money {
   proved require 0 <= part <= whole and whole > 0
 
   claim is_nearest(result.units, amount.units * part, whole)
@@ -35,7 +35,8 @@ pub fn share(amount: Money, part: Int, whole: Int) -> Money {
   claim if part == 0 { result == 0 }
   claim if part == whole { result == amount }
 
-  amount.mul_div(part, whole, :half_up) else never
+  cents = i128(amount.units).mul_div(part, whole, :half_up) else never
+  Balance.units(Int(cents))
 }
 
 // What something counts for when an amount is split. An area times a rate can outgrow an Int.
@@ -96,6 +97,14 @@ pub fn total(parts: [Money]) -> Money fails TooLarge {
   claim if succeeds { result == parts.sum() }
 
   var sum: Money = 0
+  for part in parts { sum = sum.checked_add(part) else fail TooLarge {} }
+  sum
+}
+
+pub fn total_portion(parts: [Portion]) -> Portion fails TooLarge {
+  claim if succeeds { result == parts.sum() }
+
+  var sum: Portion = 0
   for part in parts { sum = sum.checked_add(part) else fail TooLarge {} }
   sum
 }

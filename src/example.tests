@@ -1,6 +1,6 @@
 // Settles the example with one thing changed at a time. As it stands, the owner pays 32,446.81.
 import json
-import ./samples { harvest }
+import ./samples { harvest, yearly }
 import ./settlement { settle }
 import ./tenancy { Tenancy }
 
@@ -132,4 +132,11 @@ test "a consent from after the lease is refused, with its field and date" {
   date = each("2030-10-01", "2062-06-01")
   expect refusal(with_consent(date))
     == "field \"Brook Meadow\": the consent of {date} is after last_day"
+}
+
+test "with no rents of their own, the fields carry the rent by area" {
+  settled = settle(example([]))
+  expect settled.fields.map(field => field.yearly_rent)
+    == [yearly(3000, 3000, 0), yearly(2000, 875, 1125), yearly(5000, 0, 5000)]
+  expect settled.totals.due_to_tenant == 32_446.81
 }

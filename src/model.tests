@@ -157,11 +157,13 @@ fn broken_years(terms: Terms, plot: Plot) -> List<Int> {
 }
 
 // Rounds each share down, and hands out the spare cents one by one to whoever is then owed most.
-fn refund_cents(refund: Int, plots: [Plot]) -> List<Int> {
-  lost = plots.sum(plot => plot.lost)
-  var shares = plots.map(plot => refund * plot.lost / lost)
-  while shares.sum() < refund {
-    owed = List.filled_by(plots.size, i => refund * plots[i].lost - shares[i] * lost)
+fn split_cents(cents: Int, weights: [Int]) -> List<Int> {
+  if cents == 0 { return weights.map(_ => 0) }
+
+  whole = weights.sum()
+  var shares = weights.map(weight => cents * weight / whole)
+  while shares.sum() < cents {
+    owed = List.filled_by(weights.size, i => cents * weights[i] - shares[i] * whole)
     first =
       owed.find_where(amount => owed.all(other => other <= amount)) else panic("one is largest")
     shares[first] += 1
@@ -209,7 +211,14 @@ test "a settlement matches the model" (terms: Terms, drawn: List<Plot>) {
   refund = rounded(unused * lost, all)
   expect settled.yearly_rent.after.units == terms.rent - rounded(terms.rent * lost, all)
   expect settled.prepaid_rent.carried_forward.units == unused - refund
-  expect settled.fields.map(field => field.rent_refund.units) == refund_cents(refund, plots)
+  expect settled.fields.map(field => field.rent_refund.units)
+    == split_cents(refund, plots.map(plot => Int(plot.lost)))
+
+  fall = rounded(terms.rent * lost, all)
+  expect settled.fields.map(field => field.yearly_rent.reduction.units)
+    == split_cents(fall, plots.map(plot => Int(plot.lost)))
+  expect settled.fields.map(field => field.yearly_rent.after.units)
+    == split_cents(terms.rent - fall, plots.map(plot => Int(plot.kept)))
 
   var due = refund
   for i, plot in plots {

@@ -1,23 +1,8 @@
-// Shares the rent between the land that's surrendered and the land that's left, by area.
+// Shares prepaid rent between the land that's surrendered and the land that's left, by area.
 import json { Json }
 import time { Date }
-import ./amounts { Money, Portion, TooLarge, is_fair_share, is_nearest, nearest }
+import ./amounts { Money, Portion, TooLarge, is_fair_share, nearest }
 import ./land { Division }
-
-pub data YearlyRent is Json { before: Money, reduction: Money, after: Money }
-
-pub fn reduced(yearly_rent: Money, farm: Division) -> YearlyRent {
-  claim result.before == yearly_rent and result.after + result.reduction == yearly_rent
-  claim is_nearest(
-    result.reduction.units,
-    yearly_rent.units * farm.surrendered.units,
-    farm.original.units,
-  )
-  claim if farm.retained == 0 { result.after == 0 }
-
-  reduction = farm.surrendered_share(yearly_rent)
-  YearlyRent { before: yearly_rent, reduction, after: yearly_rent - reduction }
-}
 
 // Rent that was paid for all the land, for a period that includes both of these days.
 pub data Prepayment is Json { first_day: Date, last_day: Date, amount: Money }

@@ -2,6 +2,7 @@
 import time { Date }
 import ./amounts { Money }
 import ./crops { Harvest, StandingCrop, UnharvestedCrop }
+import ./field_rents { YearlyRent }
 import ./rent { Prepayment }
 import ./rotation { Promise, Rule }
 import ./tenancy { Field, Tenancy }
@@ -28,6 +29,10 @@ pub fn lease_of(fields: [Field]) -> Tenancy {
 
 pub fn paid(first_day: Str, last_day: Str, amount: Money) -> Prepayment {
   Prepayment { first_day: day(first_day), last_day: day(last_day), amount }
+}
+
+pub fn yearly(before: Money, reduction: Money, after: Money) -> YearlyRent {
+  YearlyRent { before, reduction, after }
 }
 
 pub fn harvest(crop: Str, date: Str) -> Harvest { Harvest { crop, date: day(date) } }

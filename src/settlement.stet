@@ -6,8 +6,9 @@ import json { Json }
 import time { Date }
 import ./amounts { Balance, Money, TooLarge }
 import ./crops { CropItem, Harvest }
+import ./field_rents { YearlyRent }
 import ./land { Division }
-import ./rent { PrepaidRent, YearlyRent }
+import ./rent { PrepaidRent }
 import ./rotation { Breach, Cropping, Promise }
 import ./tenancy { Field, Problem, Tenancy }
 import ./treatments { History, Treatment, TreatmentItem }
@@ -24,6 +25,7 @@ pub data Settlement is Json {
 pub data FieldSettlement is Json {
   name: Text,
   hectares: Division,
+  yearly_rent: YearlyRent,
   rent_refund: Money,
   standing_crop: CropItem?,
   treatments: List<TreatmentItem>,  // In the order that they were given.
@@ -108,6 +110,25 @@ fn work_out(lease: Tenancy) -> Settlement fails TooLarge {
       and result.yearly_rent.reduction + result.yearly_rent.after == lease.yearly_rent
   }
 
+  // Each field has the rent that the rule gives it, and the fields' rents add up to the farm's.
+  claim if succeeds {
+    every i, field in lease.fields { result.fields[i].yearly_rent.is_rent_of(field, lease) }
+  }
+
+  claim if succeeds {
+    result.yearly_rent.before == result.fields.sum(field => field.yearly_rent.before)
+      and result.yearly_rent.reduction == result.fields.sum(field => field.yearly_rent.reduction)
+      and result.yearly_rent.after == result.fields.sum(field => field.yearly_rent.after)
+  }
+
+  // A field that's kept whole loses none of its rent, and one that's wholly surrendered keeps none.
+  claim if succeeds {
+    every i, field in lease.fields {
+      (field.surrendered > 0 or result.fields[i].yearly_rent.reduction == 0)
+        and (field.surrendered < field.hectares or result.fields[i].yearly_rent.after == 0)
+    }
+  }
+
   // Unused rent is refunded in proportion to the area, and the rest is carried forward.
   claim if succeeds {
     result.prepaid_rent.unused.units
@@ -158,6 +179,7 @@ fn work_out(lease: Tenancy) -> Settlement fails TooLarge {
 
   divisions = lease.fields.map(divide)
   farm = land.combined(divisions)
+  rents = field_rents.by_field(lease)
   prepaid_rent = rent.prepaid(lease.prepaid_rent, lease.taken_back_on, farm)
   refunds = rent.refund_by_field(prepaid_rent.refunded, divisions, farm)
 
@@ -168,7 +190,7 @@ fn work_out(lease: Tenancy) -> Settlement fails TooLarge {
     invariant fields.sum(done => done.rent_refund) == refunds[..i].sum()
     invariant every k in 0..i { fields[k].rent_refund == refunds[k] }
 
-    fields.push(settle_field(lease, field, refunds[i]))
+    fields.push(settle_field(lease, field, rents[i], refunds[i]))
   }
 
   totals = Totals.of(
@@ -181,7 +203,7 @@ fn work_out(lease: Tenancy) -> Settlement fails TooLarge {
     fields,
     hectares: farm,
     prepaid_rent,
-    yearly_rent: rent.reduced(lease.yearly_rent, farm),
+    yearly_rent: field_rents.combined(rents),
     totals,
   }
 }
@@ -279,8 +301,12 @@ spec fn grown_in(field: Field) -> [Harvest] {
   past + [Harvest { crop: standing.crop, date: standing.harvest_due }]
 }
 
-fn settle_field(lease: Tenancy, field: Field, rent_refund: Money) -> FieldSettlement
-    fails TooLarge {
+fn settle_field(
+  lease: Tenancy,
+  field: Field,
+  yearly_rent: YearlyRent,
+  rent_refund: Money,
+) -> FieldSettlement fails TooLarge {
   proved require lease.can_settle(field) and lease.has_sound_promises()
 
   claim if succeeds {
@@ -288,7 +314,10 @@ fn settle_field(lease: Tenancy, field: Field, rent_refund: Money) -> FieldSettle
   }
 
   claim if succeeds { are_breaches_of(result.breaches, lease, field) }
-  claim if succeeds { result.rent_refund == rent_refund }
+  claim if succeeds {
+    result.yearly_rent == yearly_rent and result.rent_refund == rent_refund
+  }
+
   claim if succeeds and field.surrendered == 0 and rent_refund == 0 {
     result.totals.credits == 0 and result.totals.deductions == 0
   }
@@ -308,6 +337,7 @@ fn settle_field(lease: Tenancy, field: Field, rent_refund: Money) -> FieldSettle
   FieldSettlement {
     name: field.name,
     hectares: divide(field),
+    yearly_rent,
     rent_refund,
     standing_crop,
     treatments,
