@@ -24,4 +24,8 @@ All fields: 40 ha, 15.5 ha surrendered, 24.5 ha retained
 Rent
   Yearly rent before                                        10,000.00
   Yearly rent for the land that's left                       6,125.00
+    Long Acre, which was 3,000.00                                0.00
+    Brook Meadow, which was 2,000.00                         1,125.00
+    Home Field, which was 5,000.00                           5,000.00
+  Unused prepaid rent, before the refund                     5,013.70
   Prepaid rent that still stands for that land               3,070.89

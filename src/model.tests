@@ -296,4 +296,13 @@ test "the statement's lines add up to each balance, and those to the payment" (
   expect printed_amounts(summary)
     == [totals.credits, -totals.deductions, totals.due_to_tenant.abs()]
   expect summary.contains("The tenant pays the owner") == (totals.due_to_tenant < 0)
+
+  rent_lines = paragraphs[2 + plots.size].lines().map(line => line.replace(",", ""))
+  for field in settled.fields {
+    rent = field.yearly_rent
+    expect rent_lines.any(
+      line => line.contains("{field.name} which was {rent.before} ")
+        and line.ends_with(" {rent.after}")
+    )
+  }
 }

@@ -15,6 +15,8 @@ pub fn text(settled: Settlement) -> Text {
   }
 
   rows.append(farm_rows(settled))
+  rows.push([])
+  rows.append(rent_rows(settled))
   unicode.format_table(rows, [:left, :right])
 }
 
@@ -62,12 +64,21 @@ fn farm_rows(settled: Settlement) -> List<Row> {
       if due >= 0 { "The owner pays the tenant" } else { "The tenant pays the owner" },
       due.abs(),
     ),
-    [],
-    ["Rent"],
-    row("Yearly rent before", settled.yearly_rent.before),
-    row("Yearly rent for the land that's left", settled.yearly_rent.after),
-    row("Prepaid rent that still stands for that land", settled.prepaid_rent.carried_forward),
   ]
+}
+
+fn rent_rows(settled: Settlement) -> List<Row> {
+  var rows: List<Row> = [["Rent"], row("Yearly rent before", settled.yearly_rent.before)]
+  rows.push(row("Yearly rent for the land that's left", settled.yearly_rent.after))
+  for field in settled.fields {
+    rent = field.yearly_rent
+    rows.push(row("  {field.name}, which was {money(rent.before)}", rent.after))
+  }
+
+  prepaid = settled.prepaid_rent
+  rows.push(row("Unused prepaid rent, before the refund", prepaid.unused))
+  rows.push(row("Prepaid rent that still stands for that land", prepaid.carried_forward))
+  rows
 }
 
 fn row(label: Str, amount: Balance) -> Row { ["  {label}", money(amount)] }
