@@ -95,6 +95,7 @@ pub fn for_area(per_hectare: Money, area: Hectares) -> Money fails TooLarge {
 
 pub fn total(parts: [Money]) -> Money fails TooLarge {
   claim if succeeds { result == parts.sum() }
+  claim fails == (parts.sum(part => part.units) > Int.max_value())
 
   var sum: Money = 0
   for part in parts { sum = sum.checked_add(part) else fail TooLarge {} }
@@ -108,6 +109,9 @@ pub fn total_portion(parts: [Portion]) -> Portion fails TooLarge {
   for part in parts { sum = sum.checked_add(part) else fail TooLarge {} }
   sum
 }
+
+// Writes an amount for people to read.
+pub fn money(amount: Balance) -> Text { amount.text().with_commas() }
 
 expect total([Balance.units(Int.max_value()), 0.01]) fails TooLarge {}
 expect share(1.00, 1, 3) == 0.33

@@ -1,6 +1,6 @@
 // Settles the example with one thing changed at a time. As it stands, the owner pays 32,446.81.
 import json
-import ./samples { harvest, yearly }
+import ./samples { harvest, refusal, yearly }
 import ./settlement { settle }
 import ./tenancy { Tenancy }
 
@@ -15,12 +15,6 @@ fn example(changes: [(Str, Str)]) -> Tenancy {
   }
 
   json.decode_strict<Tenancy>(written)
-}
-
-// The words in which a tenancy is refused, or none if it's settled.
-fn refusal(lease: Tenancy) -> Text? {
-  _ = settle(lease) catch e { return "{e}" }
-  none
 }
 
 test "the standing crop doesn't use up phosphate that's spread on the day the land goes" {

@@ -1,8 +1,7 @@
-// Shares prepaid rent between the land that's surrendered and the land that's left, by area.
+// Shares prepaid rent between the land that's surrendered and the land that's left.
 import json { Json }
 import time { Date }
-import ./amounts { Money, Portion, TooLarge, is_fair_share, nearest }
-import ./land { Division }
+import ./amounts { Money, TooLarge, is_nearest, nearest }
 
 // Rent that was paid for all the land, for a period that includes both of these days.
 pub data Prepayment is Json { first_day: Date, last_day: Date, amount: Money }
@@ -36,35 +35,21 @@ pub data PrepaidRent is Json {
   carried_forward: Money,  // The rest, which still stands as rent for the land that's left.
 }
 
-pub fn prepaid(payments: [Prepayment], taken_back_on: Date, farm: Division) -> PrepaidRent
+// Refunds `lost / whole` of what's unused.
+pub fn prepaid(payments: [Prepayment], taken_back_on: Date, lost: Int, whole: Int) -> PrepaidRent
     fails TooLarge {
+  proved require 0 <= lost <= whole and whole > 0
+
   claim if succeeds { result.refunded + result.carried_forward == result.unused }
   claim if succeeds { result.unused <= payments.sum(payment => payment.amount) }
-  claim if succeeds and farm.retained == 0 { result.carried_forward == 0 }
+  claim if succeeds and lost == 0 { result.refunded == 0 }
+  claim if succeeds and lost == whole { result.carried_forward == 0 }
   claim if succeeds {
     result.unused.units == payments.sum(payment => payment.cents_unused(taken_back_on))
-      and farm.is_surrendered_share(result.refunded, of: result.unused)
+      and is_nearest(result.refunded.units, result.unused.units * lost, whole)
   }
 
   unused = amounts.total(payments.map(payment => payment.unused_from(taken_back_on)))
-  refunded = farm.surrendered_share(unused)
+  refunded = amounts.share(unused, lost, whole)
   PrepaidRent { unused, refunded, carried_forward: unused - refunded }
-}
-
-// Shares a refund among the fields by their surrendered areas.
-pub fn refund_by_field(refund: Money, fields: [Division], farm: Division) -> List<Money> {
-  proved require farm.surrendered == fields.sum(field => field.surrendered)
-  proved require farm.surrendered > 0
-
-  claim result.size == fields.size and result.sum() == refund
-  claim every i, field in fields {
-    if field.surrendered == 0 { result[i] == 0 }
-  }
-
-  claim every i, field in fields {
-    is_fair_share(result[i], refund.units, field.surrendered.units, farm.surrendered.units)
-  }
-
-  portions = fields.map(field => Portion(field.surrendered.units))
-  amounts.split(refund, portions, farm.surrendered.units)
 }

@@ -5,6 +5,7 @@ import ./crops { Harvest, StandingCrop, UnharvestedCrop }
 import ./field_rents { YearlyRent }
 import ./rent { Prepayment }
 import ./rotation { Promise, Rule }
+import ./settlement
 import ./tenancy { Field, Tenancy }
 import ./treatments { BenefitTable, Step, Treatment }
 
@@ -60,4 +61,10 @@ pub fn treatment(kind: Str, applied_on: Str, cost: Money) -> Treatment {
 
 pub fn promise(rule: Rule) -> Promise {
   Promise { name: "Cereals", crops: ["wheat", "barley"], rule, deduction_per_hectare: 80 }
+}
+
+// The words in which a tenancy is refused, or none if it's settled.
+pub fn refusal(lease: Tenancy) -> Text? {
+  _ = settlement.settle(lease) catch e { return "{e}" }
+  none
 }

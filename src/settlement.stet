@@ -4,7 +4,7 @@ must only panic explicitly
 
 import json { Json }
 import time { Date }
-import ./amounts { Balance, Money, TooLarge }
+import ./amounts { Balance, Money, Portion, TooLarge }
 import ./crops { CropItem, Harvest }
 import ./field_rents { YearlyRent }
 import ./land { Division }
@@ -96,8 +96,13 @@ fn work_out(lease: Tenancy) -> Settlement fails TooLarge {
 
   claim if succeeds and result.hectares.retained == 0 { result.yearly_rent.after == 0 }
 
-  // The yearly rent falls in proportion to the area, to the nearest cent.
+  // The yearly rent falls by the fall in each fixed rent, and that in the shared rent.
   claim if succeeds {
+    result.yearly_rent.reduction.units == field_rents.farm_fall(lease)
+  }
+
+  // If no field has a rent of its own, that's in proportion to the area, to the nearest cent.
+  claim if succeeds and lease.goes_by_area() {
     amounts.is_nearest(
       lease.yearly_rent.units - result.yearly_rent.after.units,
       lease.yearly_rent.units * result.hectares.surrendered.units,
@@ -129,30 +134,62 @@ fn work_out(lease: Tenancy) -> Settlement fails TooLarge {
     }
   }
 
-  // Unused rent is refunded in proportion to the area, and the rest is carried forward.
+  // A fixed rent that's kept whole stays exactly as agreed, whatever other land goes.
+  claim if succeeds {
+    every i, field in lease.fields {
+      if field.fixed_rent is some(fixed) and field.surrendered == 0 {
+        result.fields[i].yearly_rent.before == fixed and result.fields[i].yearly_rent.after == fixed
+      }
+    }
+  }
+
+  // What isn't refunded of the unused rent is carried forward.
   claim if succeeds {
     result.prepaid_rent.unused.units
         == lease.prepaid_rent.sum(paid => paid.cents_unused(lease.taken_back_on))
-      and result.hectares.is_surrendered_share(
-        result.prepaid_rent.refunded,
-        of: result.prepaid_rent.unused,
-      )
       and result.prepaid_rent.refunded + result.prepaid_rent.carried_forward
         == result.prepaid_rent.unused
   }
 
-  // The fields' refunds add up to the whole, and each is within a cent of its share by area.
+  // The fields' refunds add up to the whole.
   claim if succeeds {
     result.fields.sum(field => field.rent_refund) == result.prepaid_rent.refunded
   }
 
-  claim if succeeds {
+  // If no field has a rent of its own, the refund goes by area, and each field's is within a cent
+  // of its share.
+  claim if succeeds and lease.goes_by_area() {
+    result.hectares.is_surrendered_share(
+      result.prepaid_rent.refunded,
+      of: result.prepaid_rent.unused,
+    )
+  }
+
+  claim if succeeds and lease.goes_by_area() {
     every i, field in lease.fields {
       amounts.is_fair_share(
         result.fields[i].rent_refund,
         result.prepaid_rent.refunded.units,
         field.surrendered.units,
         result.hectares.surrendered.units,
+      )
+    }
+  }
+
+  // Otherwise both go by the fall in rent, so land whose rent doesn't fall gets nothing.
+  claim if succeeds and not lease.goes_by_area() {
+    amounts.is_nearest(
+      result.prepaid_rent.refunded.units,
+      result.prepaid_rent.unused.units * result.yearly_rent.reduction.units,
+      lease.yearly_rent.units,
+    )
+  }
+
+  claim if succeeds and not lease.goes_by_area() {
+    every field in result.fields {
+      amounts.is_fair_share(
+        field.rent_refund, result.prepaid_rent.refunded.units, field.yearly_rent.reduction.units,
+        result.yearly_rent.reduction.units,
       )
     }
   }
@@ -177,11 +214,17 @@ fn work_out(lease: Tenancy) -> Settlement fails TooLarge {
       and result.totals.due_to_tenant == result.totals.credits - result.totals.deductions
   }
 
-  divisions = lease.fields.map(divide)
-  farm = land.combined(divisions)
+  farm = land.combined(lease.fields.map(field => field.division()))
   rents = field_rents.by_field(lease)
-  prepaid_rent = rent.prepaid(lease.prepaid_rent, lease.taken_back_on, farm)
-  refunds = rent.refund_by_field(prepaid_rent.refunded, divisions, farm)
+  yearly_rent = field_rents.combined(rents)
+  loss = if lease.has_own_rents() {
+    Loss.of_rent(rents, yearly_rent)
+  } else {
+    Loss.of_area(lease.fields, farm)
+  }
+
+  prepaid_rent = rent.prepaid(lease.prepaid_rent, lease.taken_back_on, loss.total, loss.out_of)
+  refunds = amounts.split(prepaid_rent.refunded, loss.by_field, loss.total)
 
   var fields = List<FieldSettlement>()
   for i, field in lease.fields {
@@ -203,9 +246,22 @@ fn work_out(lease: Tenancy) -> Settlement fails TooLarge {
     fields,
     hectares: farm,
     prepaid_rent,
-    yearly_rent: field_rents.combined(rents),
+    yearly_rent,
     totals,
   }
+}
+
+// What a refund goes by: how much each field lost, and the farm, out of all that it had.
+data Loss { by_field: List<Portion>, total: Int, out_of: Int }
+
+fn Loss.of_rent(fields: [YearlyRent], farm: YearlyRent) -> Loss {
+  by_field = fields.map(field => Portion(field.reduction.units))
+  Loss { by_field, total: farm.reduction.units, out_of: farm.before.units }
+}
+
+fn Loss.of_area(fields: [Field], farm: Division) -> Loss {
+  by_field = fields.map(field => Portion(field.surrendered.units))
+  Loss { by_field, total: farm.surrendered.units, out_of: farm.original.units }
 }
 
 internal spec fn FieldSettlement.adds_up(self) -> Bool {
@@ -336,7 +392,7 @@ fn settle_field(
 
   FieldSettlement {
     name: field.name,
-    hectares: divide(field),
+    hectares: field.division(),
     yearly_rent,
     rent_refund,
     standing_crop,
@@ -364,7 +420,7 @@ fn value_treatment(lease: Tenancy, field: Field, treatment: Treatment) -> Treatm
     taken_back_on: lease.taken_back_on,
   }
 
-  treatment.valued(table, history, divide(field))
+  treatment.valued(table, history, field.division())
 }
 
 fn find_breaches(lease: Tenancy, field: Field) -> List<Breach> fails TooLarge {
@@ -402,12 +458,6 @@ fn find_breaches(lease: Tenancy, field: Field) -> List<Breach> fails TooLarge {
   }
 
   breaches
-}
-
-fn divide(field: Field) -> Division {
-  proved require field.has_sound_areas()
-
-  Division.of(field.hectares, field.surrendered) else never
 }
 
 // If two tenancies differ in a field only by one more harvest, no treatment there is worth more.

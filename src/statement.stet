@@ -1,6 +1,6 @@
 // Writes a settlement for people to read, with the working beside each amount.
 import unicode
-import ./amounts { Balance, Hectares }
+import ./amounts { Balance, Hectares, money }
 import ./land { Division }
 import ./settlement { FieldSettlement, Settlement }
 import ./treatments { TreatmentItem }
@@ -82,8 +82,6 @@ fn rent_rows(settled: Settlement) -> List<Row> {
 }
 
 fn row(label: Str, amount: Balance) -> Row { ["  {label}", money(amount)] }
-
-fn money(amount: Balance) -> Text { amount.text().with_commas() }
 
 fn areas(land: Division) -> Text {
   "{area(land.original)}, {area(land.surrendered)} surrendered, {area(land.retained)} retained"

@@ -1,8 +1,9 @@
 // What the leasing agent supplies, and the checks that it makes sense as a whole.
 import json { Json }
 import time { Date }
-import ./amounts { Hectares, Money }
+import ./amounts { Hectares, Money, TooLarge, money }
 import ./crops { Harvest, StandingCrop, UnharvestedCrop }
+import ./land { Division }
 import ./names { Name }
 import ./rent { Prepayment }
 import ./rotation { Crops, Promise }
@@ -20,11 +21,12 @@ pub data Tenancy is Json {
   fields: List<Field>,
 }
 
-// Its crops and treatments are taken to cover it evenly.
+// Its crops and treatments are taken to cover it evenly, and every part to be worth the same.
 pub data Field is Json {
   name: Name,
   hectares: Hectares,
   surrendered: Hectares = 0,
+  fixed_rent: Money? = none,     // A yearly sum for the whole field, as for a house or a yard.
   harvests: List<Harvest> = [],  // In any order.
   unharvested_crops: List<UnharvestedCrop> = [],
   standing_crop: StandingCrop? = none,
@@ -36,6 +38,9 @@ pub type Problem =
   | taken_back_outside_lease
   | prepaid_outside_lease
   | nothing_surrendered
+  | fixed_rents_too_high(fixed: Money?, yearly_rent: Money)  // Their sum is none if it's too large.
+  | shared_rent_not_carried(Money)
+  | no_rent_to_divide
   | in_field(name: Text, FieldProblem)
   | in_promise(name: Text, PromiseProblem)
 
@@ -64,6 +69,12 @@ Problem is Shown {
       :taken_back_outside_lease => "taken_back_on must be from first_day to last_day"
       :prepaid_outside_lease => "rent is prepaid for days that are outside the lease"
       :nothing_surrendered => "no land is surrendered, so there's nothing to settle"
+      :fixed_rents_too_high(fixed, yearly_rent) => {
+        sum = if fixed is some(amount) { money(amount) } else { "a sum too large to work with" }
+        "the fixed rents come to {sum}, which is more than the yearly_rent of {money(yearly_rent)}"
+      }
+      :shared_rent_not_carried(shared) => "no field carries the shared rent of {money(shared)}"
+      :no_rent_to_divide => "yearly_rent is 0, so no field can give a rent of its own"
       :in_field(name, problem) => "field {json.quote(name)}: {problem}"
       :in_promise(name, problem) => "promise {json.quote(name)}: {problem}"
     }
@@ -108,6 +119,27 @@ internal spec fn Tenancy.makes_sense(self) -> Bool {
     and @fields.all(field => @allows_field(field))
     and @has_sound_promises()
     and @names_only_agreed_crops()
+    and @has_sound_rents()
+}
+
+internal spec fn Tenancy.has_sound_rents(self) -> Bool {
+  @shared_cents() >= 0
+    and (@shared_cents() == 0 or @fields.any(field => field.weight() > 0))
+    and (@yearly_rent > 0 or @goes_by_area())
+}
+
+// What the fixed rents leave of the yearly rent.
+internal spec fn Tenancy.shared_cents(self) -> Int {
+  @yearly_rent.units - @fields.sum(field => field.fixed_rent?.units else 0)
+}
+
+// What each of the field's square meters counts for in the shared rent.
+internal spec fn Field.weight(self) -> Int {
+  if @fixed_rent is none { 1 } else { 0 }
+}
+
+internal spec fn Tenancy.goes_by_area(self) -> Bool {
+  @fields.all(field => field.fixed_rent is none)
 }
 
 spec fn Tenancy.allows_field(self, field: Field) -> Bool {
@@ -184,6 +216,33 @@ internal fn Tenancy.validate(self) fails Problem {
   if not @fields.any(field => field.surrendered > 0) { fail :nothing_surrendered }
   @validate_promises()
   @validate_crops()
+  @validate_rents()
+}
+
+fn Tenancy.validate_rents(self) fails Problem {
+  claim succeeds == @has_sound_rents()
+
+  fixed = @fixed_rents() catch _ { fail :fixed_rents_too_high(none, @yearly_rent) }
+  if fixed > @yearly_rent { fail :fixed_rents_too_high(fixed, @yearly_rent) }
+  if fixed < @yearly_rent and @fields.all(field => field.fixed_rent is not none) {
+    fail :shared_rent_not_carried(@yearly_rent - fixed)
+  }
+
+  // The refund would be divided by it.
+  if @yearly_rent == 0 and @has_own_rents() { fail :no_rent_to_divide }
+}
+
+internal fn Tenancy.fixed_rents(self) -> Money fails TooLarge {
+  claim if succeeds { result.units == @yearly_rent.units - @shared_cents() }
+  claim if fails { @shared_cents() < 0 }
+
+  amounts.total(@fields.map(field => field.fixed_rent else 0))
+}
+
+internal fn Tenancy.has_own_rents(self) -> Bool {
+  claim result == not @goes_by_area()
+
+  @fields.any(field => field.fixed_rent is not none)
 }
 
 fn Tenancy.validate_promises(self) fails Problem {
@@ -242,6 +301,12 @@ fn Field.crop_outside(self, keys: Set<Text>) -> Str? {
 }
 
 internal spec fn Field.has_sound_areas(self) -> Bool { @hectares > 0 and @surrendered <= @hectares }
+
+internal fn Field.division(self) -> Division {
+  proved require @has_sound_areas()
+
+  Division.of(@hectares, @surrendered) else never
+}
 
 internal spec fn Tenancy.can_value(self, treatment: Treatment) -> Bool {
   treatment.applied_on <= @taken_back_on and @tables.has(treatment.kind)
