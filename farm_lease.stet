@@ -57,6 +57,7 @@ pub type TreatmentItem = treatments.TreatmentItem
 pub type Breach = rotation.Breach
 pub type PrepaidRent = rent.PrepaidRent
 pub type YearlyRent = field_rents.YearlyRent
+pub type RentRates = field_rents.RentRates
 
 // Why it refuses a tenancy.
 pub type Problem = tenancy.Problem

@@ -134,3 +134,20 @@ test "with no rents of their own, the fields carry the rent by area" {
     == [yearly(3000, 3000, 0), yearly(2000, 875, 1125), yearly(5000, 0, 5000)]
   expect settled.totals.due_to_tenant == 32_446.81
 }
+
+test "rates change the rent and the refunds, and no other item" {
+  by_area = settle(example([]))
+  settled = settle(example([
+    (`"hectares": 12,`, `"hectares": 12, "rent_per_hectare": 400,`),
+    (`"hectares": 8,`, `"hectares": 8, "rent_per_hectare": 150,`),
+    (`"hectares": 20`, `"hectares": 20, "rent_per_hectare": 200`),
+  ]))
+  expect settled.yearly_rent == yearly(10_000, 5325, 4675)
+  expect settled.fields.map(field => field.rent_refund) == [2406.58, 263.22, 0]
+  expect settled.totals.due_to_tenant == 33_173.80
+  for i, field in settled.fields {
+    expect field.standing_crop == by_area.fields[i].standing_crop
+    expect field.treatments == by_area.fields[i].treatments
+    expect field.breaches == by_area.fields[i].breaches
+  }
+}

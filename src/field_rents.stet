@@ -1,9 +1,15 @@
 // Works out each field's yearly rent, and how far it falls when land is surrendered.
 import json { Json }
-import ./amounts { Hectares, Money, Portion, TooLarge, is_fair_share, nearest }
+import ./amounts { Balance, Money, TooLarge, is_fair_share, is_nearest, nearest }
 import ./tenancy { Field, Tenancy }
 
 pub data YearlyRent is Json { before: Money, reduction: Money, after: Money }
+
+// The two needn't be equal, as after a rent review. If they're far apart, a rate may be mistyped.
+pub data RentRates is Json {
+  total: Money,   // Each field's hectares times its rate.
+  shared: Money,  // What the fixed rents leave of the yearly rent.
+}
 
 // The rule for the fall in the shared rent, as the claims state it.
 pub spec fn shared_fall(lease: Tenancy) -> Int {
@@ -58,8 +64,8 @@ pub fn by_field(lease: Tenancy) -> List<YearlyRent> fails TooLarge {
   }
 
   shared = lease.yearly_rent - lease.fixed_rents()
-  lost = lease.fields.map(field => portion(field, field.surrendered))
-  kept = lease.fields.map(field => portion(field, field.division().retained))
+  lost = lease.fields.map(field => field.portion_of(field.surrendered))
+  kept = lease.fields.map(field => field.portion_of(field.division().retained))
   lost_total = amounts.total_portion(lost)
   kept_total = amounts.total_portion(kept)
   whole = amounts.total_portion([lost_total, kept_total])
@@ -69,13 +75,6 @@ pub fn by_field(lease: Tenancy) -> List<YearlyRent> fails TooLarge {
   falls = amounts.split(fall, lost, lost_total)
   rests = amounts.split(shared - fall, kept, kept_total)
   List.filled_by(lease.fields.size, i => rent_of(lease.fields[i], falls[i], rests[i]))
-}
-
-// Returns what this much of a field counts for in the shared rent.
-fn portion(field: Field, area: Hectares) -> Portion {
-  claim result == area.units * field.weight()
-
-  if field.fixed_rent is none { area.units } else { 0 }
 }
 
 // `fall` and `rest` are the field's parts of the shared rent, which a fixed one has none of.
@@ -101,4 +100,27 @@ pub fn combined(rents: [YearlyRent]) -> YearlyRent fails TooLarge {
     reduction: amounts.total(rents.map(rent => rent.reduction)),
     after: amounts.total(rents.map(rent => rent.after)),
   }
+}
+
+// The rule for the rates that a settlement shows, as the claims state it.
+pub spec fn are_rates_of(shown: RentRates?, lease: Tenancy) -> Bool {
+  exact = lease.fields.sum(field => field.hectares.units * (field.rent_per_hectare?.units else 0))
+  rates = shown else return lease.fields.all(field => field.rent_per_hectare is none)
+  lease.fields.any(field => field.rent_per_hectare is not none)
+    and is_nearest(rates.total.units, exact, 10_000)
+    and rates.shared.units == lease.shared_cents()
+}
+
+// Returns none if no field has a rate.
+pub fn rates(lease: Tenancy) -> RentRates? fails TooLarge {
+  proved require lease.has_sound_rents()
+
+  claim if succeeds { are_rates_of(result, lease) }
+
+  if not lease.has_rates() { return none }
+
+  // A hectare is 10,000 units.
+  exact = amounts.total_portion(lease.fields.map(field => field.portion_of(field.hectares)))
+  cents = Int.of(exact.div_round(10_000, :half_up) else never) else fail TooLarge {}
+  RentRates { total: Balance.units(cents), shared: lease.yearly_rent - lease.fixed_rents() }
 }

@@ -1,4 +1,4 @@
-import ./amounts { Balance }
+import ./amounts { Area, Balance, Hectares }
 import ./samples { lease_of, paid, refusal, yearly }
 import ./settlement { settle }
 
@@ -19,6 +19,16 @@ test "a spare cent of rent goes to the earlier field, and changes no refund that
   expect settled.fields.map(field => field.rent_refund) == [100, 100, 0]
 }
 
+test "with rates, the refund follows the fall in rent, spare cent and all" {
+  var lease = thirds()
+  for edit field in lease.fields { field.rent_per_hectare = 10 }
+  settled = settle(lease)
+  expect settled.fields.map(field => field.yearly_rent)
+    == [yearly(33.34, 33.34, 0), yearly(33.33, 33.33, 0), yearly(33.33, 0, 33.33)]
+  expect settled.prepaid_rent.refunded == 200.01
+  expect settled.fields.map(field => field.rent_refund) == [100.02, 99.99, 0]
+}
+
 // House has a fixed rent of 9,000 out of 15,000, and Arable goes. Of the prepaid rent, 7,520.55 is
 // unused.
 fn farm_with_house() -> Tenancy {
@@ -32,6 +42,13 @@ fn farm_with_house() -> Tenancy {
   lease
 }
 
+fn farm_with_rates(arable: Money?, grazing: Money?) -> Tenancy {
+  var lease = farm_with_house()
+  lease.fields[1].rent_per_hectare = arable
+  lease.fields[2].rent_per_hectare = grazing
+  lease
+}
+
 test "a fixed rent falls with its own field's area, and the rest is shared by area" {
   var lease = farm_with_house()
   lease.fields[0].surrendered = 0.1
@@ -40,6 +57,7 @@ test "a fixed rent falls with its own field's area, and the rest is shared by ar
     == [yearly(9000, 1800, 7200), yearly(3000, 3000, 0), yearly(3000, 0, 3000)]
   expect settled.prepaid_rent.refunded == 2406.58
   expect settled.fields.map(field => field.rent_refund) == [902.47, 1504.11, 0]
+  expect settled.rent_rates is none
 }
 
 test "a fixed rent of 0 takes its field out of the shared rent and the refund" {
@@ -58,9 +76,10 @@ test "each fixed rent's fall is rounded by itself, with a half going up" {
 }
 
 test "the fixed rents may come to the yearly rent, and no more" {
-  expect refusal(Tenancy { ..farm_with_house(), yearly_rent: 8999.99 })
+  lease = each(farm_with_house(), farm_with_rates(250, 50))
+  expect refusal(Tenancy { ..lease, yearly_rent: 8999.99 })
     == "the fixed rents come to 9,000.00, which is more than the yearly_rent of 8,999.99"
-  settled = settle(Tenancy { ..farm_with_house(), yearly_rent: 9000 })
+  settled = settle(Tenancy { ..lease, yearly_rent: 9000 })
   expect settled.yearly_rent == yearly(9000, 0, 9000) and settled.prepaid_rent.refunded == 0
 }
 
@@ -82,9 +101,83 @@ test "if every rent is fixed, they have to come to the yearly rent" {
 }
 
 test "a yearly rent of 0 is refused only if a field gives a rent of its own" {
-  var lease = Tenancy { ..farm_with_house(), yearly_rent: 0 }
+  no_rent = "yearly_rent is 0, so no field can give a rent of its own"
+  var lease = Tenancy { ..each(farm_with_house(), farm_with_rates(250, 50)), yearly_rent: 0 }
   lease.fields[0].fixed_rent = 0
-  expect refusal(lease) == "yearly_rent is 0, so no field can give a rent of its own"
+  expect refusal(lease) == no_rent
   lease.fields[0].fixed_rent = none
+  for edit field in lease.fields { field.rent_per_hectare = 0 }
+  expect refusal(lease) == no_rent
+  for edit field in lease.fields { field.rent_per_hectare = none }
   expect settle(lease).prepaid_rent.refunded == 3713.85
+}
+
+test "the rent falls by what the surrendered land carries" {
+  settled = settle(farm_with_rates(250, 50))
+  expect settled.yearly_rent == yearly(15_000, 5000, 10_000)
+  expect settled.fields.map(field => field.yearly_rent)
+    == [yearly(9000, 0, 9000), yearly(5000, 5000, 0), yearly(1000, 0, 1000)]
+  expect settled.prepaid_rent.refunded == 2506.85
+    and settled.prepaid_rent.carried_forward == 5013.70
+  expect settled.fields.map(field => field.rent_refund) == [0, 2506.85, 0]
+  expect settled.rent_rates == RentRates { total: 6000, shared: 6000 }
+}
+
+test "the rates still serve after a rent review" {
+  var lease = Tenancy { ..farm_with_rates(250, 50), yearly_rent: 16_200 }
+  lease.fields[1].surrendered = 5
+  lease.fields[2].surrendered = 2.5
+  settled = settle(lease)
+  expect settled.fields.map(field => field.yearly_rent)
+    == [yearly(9000, 0, 9000), yearly(6000, 1500, 4500), yearly(1200, 150, 1050)]
+  expect settled.prepaid_rent.refunded == 765.98
+  expect settled.fields.map(field => field.rent_refund) == [0, 696.35, 69.63]
+  expect settled.rent_rates == RentRates { total: 6000, shared: 7200 }
+}
+
+test "land at a rate of 0 takes no rent with it, and gets no refund" {
+  var lease = farm_with_rates(250, 0)
+  lease.fields[1].surrendered = 0
+  lease.fields[2].surrendered = 20
+  settled = settle(lease)
+  expect settled.yearly_rent == yearly(15_000, 0, 15_000)
+  expect settled.fields[1].yearly_rent == yearly(6000, 0, 6000)
+  expect settled.prepaid_rent.refunded == 0 and settled.prepaid_rent.carried_forward == 7520.55
+}
+
+test "a field can't give both a fixed rent and a rate" {
+  var lease = farm_with_rates(250, 50)
+  lease.fields[0].rent_per_hectare = each(Money(0), Money(100))
+  expect refusal(lease) == `field "House": it has both a fixed_rent and a rent_per_hectare`
+}
+
+test "if one field has a rate, the first that has no rent of its own is named" {
+  needs_rate = "it needs a rent_per_hectare or a fixed_rent, since another field has a rate"
+  expect refusal(farm_with_rates(250, none)) == "field \"Grazing\": {needs_rate}"
+  var lease = farm_with_rates(none, 0)
+  lease.fields.push(Field { name: "Wood", hectares: 1 })
+  expect refusal(lease) == "field \"Arable\": {needs_rate}"
+}
+
+test "every rate may be 0 only if there's no shared rent" {
+  lease = farm_with_rates(0, 0)
+  expect refusal(lease) == "no field carries the shared rent of 6,000.00"
+  expect settle(Tenancy { ..lease, yearly_rent: 9000 }).rent_rates
+    == RentRates { total: 0, shared: 0 }
+}
+
+test "the total of the rates is rounded once, with a half going up" {
+  quarter = Field { name: "A", hectares: 0.25, surrendered: 0.25, rent_per_hectare: 0.01 }
+  expect settle(lease_of([quarter, Field { ..quarter, name: "B" }])).rent_rates?.total == 0.01
+}
+
+test "the largest rates whose total fits are settled" {
+  most = Money(Balance.units(Int.max_value()))
+  top = Field { name: "Top", hectares: 0.75, surrendered: 0.75, rent_per_hectare: most }
+  var lease = lease_of([top, Field { ..top, name: "Kept", hectares: 0.25, surrendered: 0 }])
+  settled = settle(lease)
+  expect settled.yearly_rent == yearly(8000, 6000, 2000) and settled.rent_rates?.total == most
+
+  lease.fields[1].hectares = each(Hectares(0.2501), Hectares(Area.units(Int.max_value()) - 1))
+  expect settle(lease) fails TooLarge {}
 }

@@ -6,7 +6,7 @@ import json { Json }
 import time { Date }
 import ./amounts { Balance, Money, Portion, TooLarge }
 import ./crops { CropItem, Harvest }
-import ./field_rents { YearlyRent }
+import ./field_rents { RentRates, YearlyRent }
 import ./land { Division }
 import ./rent { PrepaidRent }
 import ./rotation { Breach, Cropping, Promise }
@@ -19,6 +19,7 @@ pub data Settlement is Json {
   hectares: Division,
   prepaid_rent: PrepaidRent,
   yearly_rent: YearlyRent,
+  rent_rates: RentRates?,  // It's none if no field has a rate.
   totals: Totals,
 }
 
@@ -143,6 +144,8 @@ fn work_out(lease: Tenancy) -> Settlement fails TooLarge {
     }
   }
 
+  claim if succeeds { field_rents.are_rates_of(result.rent_rates, lease) }
+
   // What isn't refunded of the unused rent is carried forward.
   claim if succeeds {
     result.prepaid_rent.unused.units
@@ -247,6 +250,7 @@ fn work_out(lease: Tenancy) -> Settlement fails TooLarge {
     hectares: farm,
     prepaid_rent,
     yearly_rent,
+    rent_rates: field_rents.rates(lease),
     totals,
   }
 }

@@ -69,6 +69,10 @@ fn farm_rows(settled: Settlement) -> List<Row> {
 
 fn rent_rows(settled: Settlement) -> List<Row> {
   var rows: List<Row> = [["Rent"], row("Yearly rent before", settled.yearly_rent.before)]
+  if settled.rent_rates is some(rates) {
+    rows.push(row("  Shared rent, for rates that total {money(rates.total)}", rates.shared))
+  }
+
   rows.push(row("Yearly rent for the land that's left", settled.yearly_rent.after))
   for field in settled.fields {
     rent = field.yearly_rent

@@ -31,6 +31,12 @@ test "a percentage is shown in full, beside the cost on the surrendered land" {
   expect text(settlement.settle(lease)).contains("lime, 2025-09-01: 33.33% of 300.00 after 0 years")
 }
 
+test "the total of the rates is shown beside the shared rent" {
+  lease = lease_of([Field { ..top_field(), rent_per_hectare: 8000 }])
+  lines = text(settlement.settle(lease)).lines().map(line => line.words().list().join(" "))
+  expect lines.has("Shared rent, for rates that total 80,000.00 8,000.00")
+}
+
 test "a name can't add a line to the statement" {
   forged = Field { ..top_field(), name: "Top\n  Balance 9,999.00" }
   expect text(settlement.settle(lease_of([forged]))).count("\n  Balance") == 1

@@ -1,7 +1,7 @@
 // What the leasing agent supplies, and the checks that it makes sense as a whole.
 import json { Json }
 import time { Date }
-import ./amounts { Hectares, Money, TooLarge, money }
+import ./amounts { Hectares, Money, Portion, TooLarge, money }
 import ./crops { Harvest, StandingCrop, UnharvestedCrop }
 import ./land { Division }
 import ./names { Name }
@@ -26,8 +26,9 @@ pub data Field is Json {
   name: Name,
   hectares: Hectares,
   surrendered: Hectares = 0,
-  fixed_rent: Money? = none,     // A yearly sum for the whole field, as for a house or a yard.
-  harvests: List<Harvest> = [],  // In any order.
+  fixed_rent: Money? = none,        // A yearly sum for the whole field, as for a house or a yard.
+  rent_per_hectare: Money? = none,  // Or the rate by which it carries the shared rent.
+  harvests: List<Harvest> = [],     // In any order.
   unharvested_crops: List<UnharvestedCrop> = [],
   standing_crop: StandingCrop? = none,
   treatments: List<Treatment> = [],
@@ -56,6 +57,8 @@ pub type FieldProblem =
   | no_table(kind: Text)
   | late_consent(Date)
   | unknown_crop(name: Text)
+  | both_rents
+  | no_rate
 
 pub type PromiseProblem =
   | repeated_name
@@ -95,6 +98,8 @@ FieldProblem is Shown {
       :no_table(kind) => "there's no table for {json.quote(kind)}"
       :late_consent(date) => "the consent of {date} is after last_day"
       :unknown_crop(name) => "{json.quote(name)} isn't one of the agreed crops"
+      :both_rents => "it has both a fixed_rent and a rent_per_hectare"
+      :no_rate => "it needs a rent_per_hectare or a fixed_rent, since another field has a rate"
     }
   }
 }
@@ -123,7 +128,10 @@ internal spec fn Tenancy.makes_sense(self) -> Bool {
 }
 
 internal spec fn Tenancy.has_sound_rents(self) -> Bool {
-  @shared_cents() >= 0
+  @fields.all(field => field.fixed_rent is none or field.rent_per_hectare is none)
+    and (@fields.all(field => field.rent_per_hectare is none)
+      or @fields.all(field => field.rent_per_hectare is not none or field.fixed_rent is not none))
+    and @shared_cents() >= 0
     and (@shared_cents() == 0 or @fields.any(field => field.weight() > 0))
     and (@yearly_rent > 0 or @goes_by_area())
 }
@@ -135,11 +143,12 @@ internal spec fn Tenancy.shared_cents(self) -> Int {
 
 // What each of the field's square meters counts for in the shared rent.
 internal spec fn Field.weight(self) -> Int {
-  if @fixed_rent is none { 1 } else { 0 }
+  if @fixed_rent is not none { return 0 }
+  @rent_per_hectare?.units else 1
 }
 
 internal spec fn Tenancy.goes_by_area(self) -> Bool {
-  @fields.all(field => field.fixed_rent is none)
+  @fields.all(field => field.fixed_rent is none and field.rent_per_hectare is none)
 }
 
 spec fn Tenancy.allows_field(self, field: Field) -> Bool {
@@ -220,11 +229,23 @@ internal fn Tenancy.validate(self) fails Problem {
 }
 
 fn Tenancy.validate_rents(self) fails Problem {
+  proved require @fields.all(field => field.hectares > 0)
+
   claim succeeds == @has_sound_rents()
+
+  for field in @fields {
+    if field.fixed_rent is not none and field.rent_per_hectare is not none {
+      fail :in_field(field.name, :both_rents)
+    }
+  }
+
+  if @has_rates() and @fields.first_where(field => not field.has_own_rent()) is some(field) {
+    fail :in_field(field.name, :no_rate)
+  }
 
   fixed = @fixed_rents() catch _ { fail :fixed_rents_too_high(none, @yearly_rent) }
   if fixed > @yearly_rent { fail :fixed_rents_too_high(fixed, @yearly_rent) }
-  if fixed < @yearly_rent and @fields.all(field => field.fixed_rent is not none) {
+  if fixed < @yearly_rent and @fields.all(field => field.portion_of(field.hectares) == 0) {
     fail :shared_rent_not_carried(@yearly_rent - fixed)
   }
 
@@ -242,7 +263,23 @@ internal fn Tenancy.fixed_rents(self) -> Money fails TooLarge {
 internal fn Tenancy.has_own_rents(self) -> Bool {
   claim result == not @goes_by_area()
 
-  @fields.any(field => field.fixed_rent is not none)
+  @fields.any(field => field.has_own_rent())
+}
+
+fn Field.has_own_rent(self) -> Bool { @fixed_rent is not none or @rent_per_hectare is not none }
+
+internal fn Tenancy.has_rates(self) -> Bool {
+  @fields.any(field => field.rent_per_hectare is not none)
+}
+
+// Returns what this much of the field counts for in the shared rent. Either every field that shares
+// it has a rate or none does, so an area is never weighed against an area times a rate.
+internal fn Field.portion_of(self, area: Hectares) -> Portion {
+  claim result == area.units * @weight()
+
+  if @fixed_rent is not none { return 0 }
+  rate = @rent_per_hectare else return area.units
+  i128(area.units) * rate.units
 }
 
 fn Tenancy.validate_promises(self) fails Problem {
