@@ -2,7 +2,7 @@
 // nothing of the library's. Values come from small sets, so that dates and crops often coincide.
 import json
 import time { Date }
-import ./amounts { Area, Balance }
+import ./amounts { Area, Balance, Money }
 import ./crops { Harvest, StandingCrop, UnharvestedCrop }
 import ./names { Name }
 import ./rotation { Limit, Rule, Season }
@@ -235,6 +235,88 @@ test "a settlement matches the model" (terms: Terms, drawn: List<Plot>) {
   }
 
   expect settled.totals.due_to_tenant.units == due
+}
+
+type Cents = Int where 0 <= it <= 10_000_000
+
+// A plot and its rent. One that has a fixed rent doesn't use its rate.
+data Lot { plot: Plot, fixed: Cents?, rate: u8 }
+
+// The plots' fixed rents leave `shared` cents of the yearly rent.
+fn lease_with_rents(terms: Terms, lots: [Lot], shared: Int, has_rates: Bool) -> Tenancy {
+  var lease = lease_for(terms, lots.map(lot => lot.plot))
+  lease.yearly_rent = Balance.units(shared + lots.sum(lot => lot.fixed else 0))
+  for i, lot in lots {
+    if lot.fixed is some(cents) {
+      lease.fields[i].fixed_rent = Money(Balance.units(cents))
+    } else if has_rates {
+      lease.fields[i].rent_per_hectare = Money(Balance.units(lot.rate))
+    }
+  }
+
+  lease
+}
+
+// Each plot's reduction, and what's left to it. It's none if no plot can carry the shared rent.
+fn rent_cents(lots: [Lot], shared: Int, has_rates: Bool) -> (List<Int>, List<Int>)? {
+  var lost = List<Int>(), kept = List<Int>()
+  for lot in lots {
+    rate: Int = if lot.fixed is not none { 0 } else if has_rates { lot.rate } else { 1 }
+    lost.push(rate * lot.plot.lost)
+    kept.push(rate * lot.plot.kept)
+  }
+
+  all = lost.sum() + kept.sum()
+  if all == 0 and shared > 0 { return none }
+
+  fall = if all == 0 { 0 } else { rounded(shared * lost.sum(), all) }
+  var reductions = split_cents(fall, lost), afters = split_cents(shared - fall, kept)
+  for i, lot in lots {
+    fixed = lot.fixed else continue
+    reductions[i] = rounded(fixed * lot.plot.lost, Int(lot.plot.lost) + lot.plot.kept)
+    afters[i] = fixed - reductions[i]
+  }
+
+  (reductions, afters)
+}
+
+test "a farm with fixed rents or rates matches the model" (
+  terms: Terms,
+  drawn: List<Lot>,
+  shared: Cents,
+  has_rates: Bool,
+) {
+  lots = drawn.flat_map(lot => sound_plots([lot.plot]).map(plot => Lot { ..lot, plot }))
+  if lots.all(lot => lot.plot.lost == 0) { return }
+
+  // A farm with neither is in the test above.
+  if not has_rates and lots.all(lot => lot.fixed is none) { return }
+
+  lease = lease_with_rents(terms, lots, shared, has_rates)
+  (reductions, afters) = rent_cents(lots, shared, has_rates) else {
+    expect settle(lease) fails :shared_rent_not_carried(_)
+    return
+  }
+
+  if lease.yearly_rent == 0 {
+    expect settle(lease) fails :no_rent_to_divide
+    return
+  }
+
+  settled = settle(lease)
+  by_area = settle(lease_for(terms, lots.map(lot => lot.plot)))
+  refund = rounded(by_area.prepaid_rent.unused.units * reductions.sum(), lease.yearly_rent.units)
+  expect settled.fields.map(field => field.yearly_rent.reduction.units) == reductions
+  expect settled.fields.map(field => field.yearly_rent.after.units) == afters
+  expect settled.fields.map(field => field.rent_refund.units) == split_cents(refund, reductions)
+  expect settled.yearly_rent.after.units == afters.sum()
+  expect settled.prepaid_rent.carried_forward.units == by_area.prepaid_rent.unused.units - refund
+  expect settled.totals.due_to_tenant - settled.prepaid_rent.refunded
+    == by_area.totals.due_to_tenant - by_area.prepaid_rent.refunded
+
+  rated = lots.filter(lot => has_rates and lot.fixed is none)
+  total = rounded(rated.sum(lot => (Int(lot.plot.lost) + lot.plot.kept) * lot.rate), 10_000)
+  expect settled.rent_rates?.total.units == if rated.is_empty() { none } else { total }
 }
 
 // Every crop that a plot names, whether or not any of it is surrendered.
