@@ -1,6 +1,6 @@
 # Farm Lease Cut Short
 
-A library that settles a farm tenancy when fields are taken back early, and a small command that drives it. For each field it refunds prepaid rent, values the standing crop and the unused benefit of lime, fertilizer and drainage, and deducts for broken rotation promises. It also gives the rent for the land that's left.
+A library that settles a farm tenancy when fields are taken back early, and a small command that drives it. For each field it refunds prepaid rent, values the standing crop and the unused benefit of lime, fertilizer and drainage, and deducts for broken rotation promises. It also gives the rent for the land that's left, for the farm and for each field.
 
 ## The command
 
@@ -8,7 +8,7 @@ A library that settles a farm tenancy when fields are taken back early, and a sm
     tmp/farm-lease examples/hill-farm.json          # a statement for people
     tmp/farm-lease --json examples/hill-farm.json   # the same settlement as JSON
 
-[examples/hill-farm.json](examples/hill-farm.json) uses every kind of input but an unharvested crop, and [examples/hill-farm.txt](examples/hill-farm.txt) is its statement. [examples/hill-farm-settled.json](examples/hill-farm-settled.json) is what `--json` prints for it. With no file, the command reads standard input. It exits with 1 if the tenancy is refused, 2 for a wrong option or a file that can't be read, and 3 if the settlement couldn't all be written, as to a full disk or a closed pipe.
+[examples/hill-farm.json](examples/hill-farm.json) uses every kind of input but an unharvested crop and a field's own rent, and [examples/hill-farm.txt](examples/hill-farm.txt) is its statement. [examples/hill-farm-settled.json](examples/hill-farm-settled.json) is what `--json` prints for it. [examples/house-farm.json](examples/house-farm.json) has a fixed rent and rates, and has its [statement](examples/house-farm.txt) and its [JSON](examples/house-farm-settled.json) too. With no file, the command reads standard input. It exits with 1 if the tenancy is refused, 2 for a wrong option or a file that can't be read, and 3 if the settlement couldn't all be written, as to a full disk or a closed pipe.
 
 ## The library
 
@@ -41,7 +41,7 @@ The names are the same in JSON and in the library. Money has up to two decimal p
 |-|-|
 | The tenancy | `first_day`, `last_day`, `taken_back_on` (the owner's first day), `yearly_rent`, `prepaid_rent`?, `crops`?, `tables`?, `promises`?, and all its `fields`, including those that are kept |
 | A prepayment | `first_day`, `last_day` (both included), `amount` for all the land |
-| A field | `name`, `hectares`, `surrendered`? (in hectares), `harvests`?, `unharvested_crops`?, `standing_crop`?, `treatments`? |
+| A field | `name`, `hectares`, `surrendered`? (in hectares), `fixed_rent`? or `rent_per_hectare`?, `harvests`?, `unharvested_crops`?, `standing_crop`?, `treatments`? |
 | A harvest | `crop`, `date` |
 | An unharvested crop | `crop`, `date` (when it was grazed or plowed in) |
 | A standing crop | `crop`, `harvest_due`, `tonnes_per_hectare`, `price_per_tonne`, `costs_to_come_per_hectare` |
@@ -54,7 +54,11 @@ The names are the same in JSON and in the library. Money has up to two decimal p
 - **An unharvested crop**, such as grazed clover, keeps or breaks a promise as a harvest would, and uses up no treatment.
 - **A promise's rule** is `{"type": "at_most", "times": 2, "in_years": 3}`, which limits how often its crops are grown, or `{"type": "grow_in", "year": 2025}`, which asks for one of them in that year. Each year in which it's broken is charged on the surrendered land.
 - **The agreed `crops`** are the only names that a harvest, an unharvested crop, a standing crop or a promise may use, apart from case, spacing and unseen characters. Any other gets the tenancy refused.
-- **Rent** is shared by area, and prepaid rent by days too.
+- **A fixed rent** is a yearly sum for the whole field, as for a house or a yard. It comes out of `yearly_rent` first, and falls in proportion to its own field's surrendered area.
+- **The shared rent** is what the fixed rents leave. The other fields carry it by hectares times `rent_per_hectare`, or by area if none has a rate. If one of them has a rate, they all need one. The rates needn't add up to the shared rent, so they still serve after a rent review. The statement and the JSON's `rent_rates` show their total beside it, so that a mistyped rate stands out.
+- **Prepaid rent** is unused for the days from `taken_back_on`. If any field has a fixed rent or a rate, even of 0, the refund goes by the fall in rent. Otherwise it goes by area.
+
+**Every part of a field is taken to be worth the same,** so list a house and its paddock as two fields.
 
 **Without `crops`, a misspelled crop can silently change the payment.** Any name is then accepted, and "barly" or "winter barley" is taken to be a different crop from "barley". So a broken promise can go uncharged, or a kept one be charged.
 

@@ -9,6 +9,9 @@ const small = """
 const hill_farm: Str = embed "../examples/hill-farm.json"
 const hill_farm_statement: Str = embed "../examples/hill-farm.txt"
 const hill_farm_settled: Str = embed "../examples/hill-farm-settled.json"
+const house_farm: Str = embed "../examples/house-farm.json"
+const house_farm_statement: Str = embed "../examples/house-farm.txt"
+const house_farm_settled: Str = embed "../examples/house-farm-settled.json"
 
 fn with_tool(scene: fn()) {
   scenarios.run(main, autostart: false, files: [("small.json", small)], scene)
@@ -40,6 +43,27 @@ test "the example gives its JSON, which reads back as the library's settlement" 
 
   expect json.decode_strict<farm_lease.Settlement>(hill_farm_settled)
     == farm_lease.settle(json.decode_strict<Tenancy>(hill_farm))
+}
+
+test "the example with a fixed rent and rates gives its statement and its JSON" with scenarios {
+  with_tool(() => {
+    expect run_command("", input: house_farm) == CommandResult { stdout: house_farm_statement }
+    expect run_command("--json", input: house_farm) == CommandResult { stdout: house_farm_settled }
+  })
+
+  expect json.decode_strict<farm_lease.Settlement>(house_farm_settled)
+    == farm_lease.settle(json.decode_strict<Tenancy>(house_farm))
+}
+
+test "a field's rent can't be negative, or a fraction of a cent" with scenarios {
+  with_tool(() => {
+    expect run_command("", input: house_farm.replace("9000", "-1"))
+      == refusal(`"fields[0].fixed_rent": can't be negative`)
+    expect run_command("", input: house_farm.replace("250", "-1"))
+      == refusal(`"fields[1].rent_per_hectare": can't be negative`)
+    expect run_command("", input: house_farm.replace("250", "250.001"))
+      == refusal(`"fields[1].rent_per_hectare": must have at most 2 digits after the point`)
+  })
 }
 
 test "a mistake in the tenancy is named, and nothing is settled" with scenarios {
