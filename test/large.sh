@@ -1,7 +1,8 @@
 #!/bin/sh
 # Settles an estate far larger than a real one: 20,000 fields, each with 25 harvests and 10
-# treatments. Then it settles one field with a very long history and as many agreed crops. It runs
-# the built program, $PROGRAM, in an empty folder.
+# treatments. Then it settles one field with a very long history and as many agreed crops, and a
+# farm whose many fields have rents of their own. It runs the built program, $PROGRAM, in an empty
+# folder.
 set -eu
 
 awk 'BEGIN {
@@ -55,3 +56,26 @@ BEGIN {
 
 "$PROGRAM" trials.json > statement
 grep -q 'The tenant pays the owner  *50.00$' statement
+
+# Of 200,000 fields, half have a fixed rent of 10, and half have rates that total 15,150,000. Each
+# surrenders a third of its area, so that there are spare cents to give out.
+awk 'BEGIN {
+  print "{\"first_day\": \"2000-10-01\", \"last_day\": \"2030-09-30\","
+  print "\"taken_back_on\": \"2026-04-01\", \"yearly_rent\": 4000000,"
+  print "\"prepaid_rent\": [{\"first_day\": \"2026-04-01\", \"last_day\": \"2026-09-30\","
+  print "  \"amount\": 2000000}], \"fields\": ["
+  for (field = 1; field <= 100000; field++) {
+    printf "%s{\"name\": \"Yard %d\", \"hectares\": 3, \"surrendered\": 1, \"fixed_rent\": 10},\n",
+      (field > 1 ? "," : ""), field
+    printf "{\"name\": \"Field %d\", \"hectares\": 3, \"surrendered\": 1,", field
+    printf "\"rent_per_hectare\": %d}\n", field % 100 + 1
+  }
+  print "]}"
+}' > rents.json
+
+# Each fixed rent falls by 3.33 and the shared rent by 1,000,000, and half of that is refunded.
+"$PROGRAM" rents.json > statement
+grep -q 'Shared rent, for rates that total 15,150,000.00  *3,000,000.00$' statement
+grep -q 'The owner pays the tenant  *666,500.00$' statement
+"$PROGRAM" --json rents.json > settlement.json
+grep -q '"reduction": 1333000.00' settlement.json
