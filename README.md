@@ -68,22 +68,24 @@ The names are the same in JSON and in the library. Money has up to two decimal p
 
 ## What's proved, and what's tested
 
-`settle` is proved never to panic. It's proved to refuse every tenancy whose dates, areas, names, crops or tables don't fit together, or that repeats a harvest, as NOTES.md lists, and to refuse no other except as too large. These are proved of every settlement that it returns:
+`settle` is proved never to panic. It's proved to refuse every tenancy whose dates, areas, names, crops, rents or tables don't fit together, or that repeats a harvest, as NOTES.md lists, and to refuse no other except as too large. These are proved of every settlement that it returns:
 - **Land.** Surrendered and retained areas add up exactly to the original area, in each field and over the farm.
 - **Treatments.** A treatment earns what its table gives for its field's later harvests, or for its anniversaries. That never exceeds its cost, and never rises when another harvest is added to its field, or when the standing crop is harvested on `taken_back_on` or any later day. Its field's unharvested crops don't change it. The working beside it (its cost on the surrendered land, its steps and its percentage) is right, and is what gave its value.
 - **Consent.** A treatment that needed consent earns nothing unless a consent is recorded.
 - **Crops.** A standing crop earns its sale less the costs to come, on the surrendered land, or nothing if those costs are larger.
 - **Promises.** Each year in which a promise was broken is charged once, at its rate on the surrendered land, and nothing else is. An unharvested crop counts as a harvest of its date, and the standing crop counts in the year that it's due. No year that ended before the lease began is charged, and nor is one that isn't over, unless the field has a crop of that year.
 - **Agreed crops.** A tenancy that's settled with a list of them has just the same settlement without it.
-- **Yearly rent.** It falls in proportion to the area, to the nearest cent, and is nothing if no land is left.
-- **Prepaid rent.** What's unused goes by the days that are left. The surrendered land's share of it is refunded, and the rest is carried forward. The fields' refunds add up exactly to that refund, each is less than a cent from its share by area, and together they're never more than was prepaid.
+- **Yearly rent.** A fixed rent falls in proportion to its field's surrendered area, and the shared rent by the part that the surrendered land carries, each to the nearest cent. A field's parts of that fall and of what's left are each less than a cent from its share. With no fixed rents or rates, the farm's rent falls in proportion to its area. It's nothing if no land is left.
+- **Each field's rent.** The fields' rents add up exactly to the farm's, before and after. A field that's kept whole loses none of its rent, and one that's wholly surrendered keeps none. A fixed rent that's kept whole stays exactly as agreed.
+- **Fixed rents and rates** change no standing crop's value, treatment's value or deduction. `rent_rates` is there just if a field has a rate, and has the right total and shared rent.
+- **Prepaid rent.** What's unused goes by the days that are left. The surrendered land's share of it is refunded, to the nearest cent, and the rest is carried forward. That share is by the fall in rent if any field has a fixed rent or a rate, and otherwise by area. The fields' refunds add up exactly to that refund, each is less than a cent from its share on the same basis, and together they're never more than was prepaid.
 - **Kept fields.** A field that's kept whole has no credits and no deductions.
 - **Totals.** Each field's totals are the sums of its items, and the farm's are the sums of the fields'.
 
 The proofs start at a `Tenancy` and stop at a `Settlement`. They rely on the standard library for dates and decimals, and assume that memory doesn't run out and that `names.key` always returns. These are only tested:
 - Which spellings count as the same name. The proofs about crops, repeated names and repeated harvests take `names.key` on trust.
 - That only an amount or an area beyond 64 bits is refused as too large. The proofs alone would allow any tenancy to be.
-- Which fields get the spare cents of a refund.
+- Which fields get the spare cents of a refund or of the shared rent.
 - Which problem a refusal names, and its words.
 - That another project can add the library, and run the example above.
 - The command: reading JSON, printing the statement or JSON, and the exit codes. On generated farms, the statement's lines are added up, and settlements are compared with a slow model.

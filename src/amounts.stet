@@ -58,25 +58,70 @@ pub fn split(amount: Money, portions: [Portion], whole: Portion) -> List<Money> 
 
   if amount == 0 { return List.filled(portions.size, amount) }
 
-  var shares = List<Money>(), losses = List<i128>()
-  for portion in portions {
+  var shares = List<Money>(), losses = List<Portion>()
+  for i, portion in portions {
+    invariant shares.size == i and losses.size == i
+    invariant every k in 0..i {
+      shares[k].units * whole + losses[k] == amount.units * portions[k] and losses[k] < whole
+    }
+
+    invariant shares.sum().units * whole + losses.sum() == amount.units * portions[..i].sum()
+    invariant losses.sum() <= losses.count(loss => loss > 0) * whole
+
     (share, loss) = share_rounded_down(amount, portion, whole)
     shares.push(share)
     losses.push(loss)
   }
 
-  spare = (amount - shares.sum()).units
-  var losers = List.filled_by(losses.size, i => i).filter(i => losses[i] > 0)
-  losers.sort_by(i => -losses[i])
-  for i in losers[..spare] { shares[i] += 0.01 }
+  // The losses come to the spare cents, and each is under one, so there are enough to give them to.
+  prove (amount.units - shares.sum().units) * whole == losses.sum()
+  prove 0 <= amount.units - shares.sum().units <= losses.count(loss => loss > 0)
+
+  spec rounded_down = shares
+  spare = amount - (total(shares) catch _ { never })
+  winners = largest(losses, spare.units)
+  for at, i in winners {
+    invariant shares.size == portions.size
+    invariant shares.sum().units == rounded_down.sum().units + at
+    invariant every k in 0..shares.size {
+      shares[k].units == rounded_down[k].units + if winners[..at].has(k) { 1 } else { 0 }
+    }
+
+    shares[i] += 0.01
+  }
+
+  prove every k in 0..shares.size {
+    shares[k] == rounded_down[k] or shares[k].units == rounded_down[k].units + 1 and losses[k] > 0
+  }
+
   shares
 }
 
+// Returns the positions of the `count` largest losses. Of two that are equal, the earlier is first.
+fn largest(losses: [Portion], count: Int) -> List<Int> {
+  proved require 0 <= count <= losses.count(loss => loss > 0)
+
+  claim result.size == count and result.all_distinct(i => i)
+  claim every i in result { 0 <= i < losses.size and losses[i] > 0 }
+
+  var losers = List<(i128, Int)>()
+  for i, loss in losses {
+    invariant losers.size == losses[..i].count(done => done > 0)
+    invariant every loser in losers { 0 <= loser.1 < i and losses[loser.1] > 0 }
+    invariant losers.all_distinct(loser => loser.1)
+
+    if loss > 0 { losers.push((-loss, i)) }
+  }
+
+  losers.sort()
+  losers[..count].map(loser => loser.1)
+}
+
 // Returns `part / whole` of the amount, and what rounding took off it, in `whole`ths of a cent.
-fn share_rounded_down(amount: Money, part: Portion, whole: Portion) -> (Money, i128) {
+fn share_rounded_down(amount: Money, part: Portion, whole: Portion) -> (Money, Portion) {
   proved require part <= whole and whole > 0
 
-  claim result.0.units * whole + result.1 == amount.units * part and 0 <= result.1 < whole
+  claim result.0.units * whole + result.1 == amount.units * part and result.1 < whole
 
   cents = i128(amount.units).mul_div(part, whole, :floor) else never
 

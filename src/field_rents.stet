@@ -1,6 +1,7 @@
 // Works out each field's yearly rent, and how far it falls when land is surrendered.
 import json { Json }
 import ./amounts { Balance, Money, TooLarge, is_fair_share, is_nearest, nearest }
+import ./land { Division }
 import ./tenancy { Field, Tenancy }
 
 pub data YearlyRent is Json { before: Money, reduction: Money, after: Money }
@@ -33,11 +34,13 @@ spec fn fixed_fall(field: Field) -> Int {
 }
 
 pub spec fn farm_fall(lease: Tenancy) -> Int {
+  opaque
   lease.fields.sum(field => fixed_fall(field)) + shared_fall(lease)
 }
 
 // The rule for a field's rent, as the claims state it.
 internal spec fn YearlyRent.is_rent_of(self, field: Field, lease: Tenancy) -> Bool {
+  opaque
   fall = shared_fall(lease)
   @before == @reduction + @after
     and if field.fixed_rent is some(fixed) {
@@ -46,6 +49,39 @@ internal spec fn YearlyRent.is_rent_of(self, field: Field, lease: Tenancy) -> Bo
       is_fair_share(@reduction, fall, lost_by(field), all_lost(lease))
         and is_fair_share(@after, lease.shared_cents() - fall, kept_by(field), all_kept(lease))
     }
+}
+
+// No rent comes off a field that's kept whole, or stays on one that's gone, and a fixed rent that's
+// kept whole stays exactly as agreed, whatever other land goes.
+internal spec fn YearlyRent.follows_the_land(self, field: Field) -> Bool {
+  agreed = field.fixed_rent else @before
+  @before == agreed
+    and (field.surrendered > 0 or @reduction == 0 and @after == agreed)
+    and (field.surrendered < field.hectares or @after == 0)
+}
+
+// If no field has a rent of its own, the farm's rent falls in proportion to its area.
+pub proof fn falls_by_area(lease: Tenancy, farm: Division) {
+  require lease.goes_by_area()
+  require farm.original == lease.fields.sum(field => field.hectares)
+  require farm.surrendered == lease.fields.sum(field => field.surrendered)
+
+  claim is_nearest(
+    farm_fall(lease),
+    lease.yearly_rent.units * farm.surrendered.units,
+    farm.original.units,
+  )
+
+  prove every field in lease.fields { field.weight() == 1 and fixed_fall(field) == 0 }
+  prove lease.fields.sum(field => fixed_fall(field)) == 0
+  prove lease.shared_cents() == lease.yearly_rent.units
+  prove every field in lease.fields {
+    lost_by(field) == field.surrendered.units
+      and kept_by(field) == field.hectares.units - field.surrendered.units
+  }
+
+  prove all_lost(lease) == farm.surrendered.units
+  prove all_kept(lease) == farm.retained.units
 }
 
 // Returns a rent for each of the tenancy's fields. The fall and what's left are split separately,
@@ -61,6 +97,11 @@ pub fn by_field(lease: Tenancy) -> List<YearlyRent> fails TooLarge {
   claim if succeeds {
     result.sum(rent => rent.before) == lease.yearly_rent
       and result.sum(rent => rent.reduction.units) == farm_fall(lease)
+      and result.sum(rent => rent.after.units) == lease.yearly_rent.units - farm_fall(lease)
+  }
+
+  claim if succeeds {
+    every i, field in lease.fields { result[i].follows_the_land(field) }
   }
 
   shared = lease.yearly_rent - lease.fixed_rents()
@@ -70,16 +111,61 @@ pub fn by_field(lease: Tenancy) -> List<YearlyRent> fails TooLarge {
   kept_total = amounts.total_portion(kept)
   whole = amounts.total_portion([lost_total, kept_total])
 
+  prove lost_total == all_lost(lease) and kept_total == all_kept(lease)
+  prove every field in lease.fields {
+    lost_by(field) >= 0
+      and kept_by(field) >= 0
+      and (field.weight() == 0 or lost_by(field) + kept_by(field) > 0)
+  }
+
+  prove shared == 0 or whole > 0
+
   // There may be no shared rent, and then no land need carry it.
   fall = if shared == 0 { 0 } else { amounts.share(shared, lost_total, whole) }
+  prove fall.units == shared_fall(lease)
+
   falls = amounts.split(fall, lost, lost_total)
   rests = amounts.split(shared - fall, kept, kept_total)
-  List.filled_by(lease.fields.size, i => rent_of(lease.fields[i], falls[i], rests[i]))
+  var rents = List<YearlyRent>()
+  for i, field in lease.fields {
+    invariant rents.size == i
+    invariant every k in 0..i { rents[k].follows_the_land(lease.fields[k]) }
+    invariant rents.sum(rent => rent.before.units)
+      == rents.sum(rent => rent.reduction.units) + rents.sum(rent => rent.after.units)
+    invariant every k in 0..i { rents[k].is_rent_of(lease.fields[k], lease) }
+    invariant rents.sum(rent => rent.before.units)
+      == lease.fields[..i].sum(done => done.fixed_rent?.units else 0)
+        + falls[..i].sum().units
+        + rests[..i].sum().units
+    invariant rents.sum(rent => rent.reduction.units)
+      == lease.fields[..i].sum(done => fixed_fall(done)) + falls[..i].sum().units
+
+    prove lost[i] == lost_by(field) and kept[i] == kept_by(field)
+    prove is_fair_share(falls[i], shared_fall(lease), lost_by(field), all_lost(lease))
+    prove is_fair_share(
+      rests[i],
+      lease.shared_cents() - shared_fall(lease),
+      kept_by(field),
+      all_kept(lease),
+    )
+    prove field.fixed_rent is none or falls[i] == 0 and rests[i] == 0
+
+    rents.push(rent_of(field, falls[i], rests[i]))
+  }
+
+  rents
 }
 
 // `fall` and `rest` are the field's parts of the shared rent, which a fixed one has none of.
 fn rent_of(field: Field, fall: Money, rest: Money) -> YearlyRent {
   proved require field.has_sound_areas() and fall.units + rest.units <= Int.max_value()
+
+  claim result.before == result.reduction + result.after
+  claim if field.fixed_rent is some(fixed) {
+    result.before == fixed and result.reduction.units == fixed_fall(field)
+  } else {
+    result.reduction == fall and result.after == rest
+  }
 
   fixed = field.fixed_rent
     else return YearlyRent { before: fall + rest, reduction: fall, after: rest }
@@ -104,6 +190,7 @@ pub fn combined(rents: [YearlyRent]) -> YearlyRent fails TooLarge {
 
 // The rule for the rates that a settlement shows, as the claims state it.
 pub spec fn are_rates_of(shown: RentRates?, lease: Tenancy) -> Bool {
+  opaque
   exact = lease.fields.sum(field => field.hectares.units * (field.rent_per_hectare?.units else 0))
   rates = shown else return lease.fields.all(field => field.rent_per_hectare is none)
   lease.fields.any(field => field.rent_per_hectare is not none)

@@ -127,21 +127,8 @@ fn work_out(lease: Tenancy) -> Settlement fails TooLarge {
       and result.yearly_rent.after == result.fields.sum(field => field.yearly_rent.after)
   }
 
-  // A field that's kept whole loses none of its rent, and one that's wholly surrendered keeps none.
   claim if succeeds {
-    every i, field in lease.fields {
-      (field.surrendered > 0 or result.fields[i].yearly_rent.reduction == 0)
-        and (field.surrendered < field.hectares or result.fields[i].yearly_rent.after == 0)
-    }
-  }
-
-  // A fixed rent that's kept whole stays exactly as agreed, whatever other land goes.
-  claim if succeeds {
-    every i, field in lease.fields {
-      if field.fixed_rent is some(fixed) and field.surrendered == 0 {
-        result.fields[i].yearly_rent.before == fixed and result.fields[i].yearly_rent.after == fixed
-      }
-    }
+    every i, field in lease.fields { result.fields[i].yearly_rent.follows_the_land(field) }
   }
 
   claim if succeeds { field_rents.are_rates_of(result.rent_rates, lease) }
@@ -218,8 +205,34 @@ fn work_out(lease: Tenancy) -> Settlement fails TooLarge {
   }
 
   farm = land.combined(lease.fields.map(field => field.division()))
+  prove farm.original == lease.fields.sum(field => field.hectares)
+  prove farm.surrendered == lease.fields.sum(field => field.surrendered)
+
   rents = field_rents.by_field(lease)
   yearly_rent = field_rents.combined(rents)
+  prove yearly_rent.before == lease.yearly_rent
+  prove yearly_rent.reduction.units == field_rents.farm_fall(lease)
+  prove yearly_rent.reduction + yearly_rent.after == lease.yearly_rent
+  prove if lease.goes_by_area() {
+    amounts.is_nearest(
+      yearly_rent.reduction.units,
+      lease.yearly_rent.units * farm.surrendered.units,
+      farm.original.units,
+    )
+  } by {
+    field_rents.falls_by_area(lease, farm)
+  }
+
+  prove if farm.retained == 0 {
+    every field in lease.fields { field.surrendered == field.hectares }
+  }
+
+  prove if farm.retained == 0 {
+    every part in rents { part.after == 0 }
+  }
+
+  prove if farm.retained == 0 { yearly_rent.after == 0 }
+
   loss = if lease.has_own_rents() {
     Loss.of_rent(rents, yearly_rent)
   } else {
@@ -229,12 +242,32 @@ fn work_out(lease: Tenancy) -> Settlement fails TooLarge {
   prepaid_rent = rent.prepaid(lease.prepaid_rent, lease.taken_back_on, loss.total, loss.out_of)
   refunds = amounts.split(prepaid_rent.refunded, loss.by_field, loss.total)
 
+  prove every i, field in lease.fields {
+    if field.surrendered == 0 { loss.by_field[i] == 0 and refunds[i] == 0 }
+  }
+
   var fields = List<FieldSettlement>()
   for i, field in lease.fields {
     invariant fields.size == i
     invariant every k in 0..i { fields[k].pays_for_treatments(lease, lease.fields[k]) }
     invariant fields.sum(done => done.rent_refund) == refunds[..i].sum()
     invariant every k in 0..i { fields[k].rent_refund == refunds[k] }
+    invariant every k in 0..i { fields[k].yearly_rent == rents[k] }
+    invariant fields.sum(done => done.yearly_rent.before) == rents[..i].sum(done => done.before)
+    invariant fields.sum(done => done.yearly_rent.reduction)
+      == rents[..i].sum(done => done.reduction)
+    invariant fields.sum(done => done.yearly_rent.after) == rents[..i].sum(done => done.after)
+    invariant every k in 0..i {
+      fields[k].name == lease.fields[k].name
+        and fields[k].hectares.original == lease.fields[k].hectares
+        and fields[k].hectares.surrendered == lease.fields[k].surrendered
+    }
+
+    invariant every k in 0..i {
+      if lease.fields[k].surrendered == 0 {
+        fields[k].totals.credits == 0 and fields[k].totals.deductions == 0
+      }
+    }
 
     fields.push(settle_field(lease, field, rents[i], refunds[i]))
   }
@@ -546,6 +579,80 @@ pub proof fn agreed_crops_change_no_amount(listed: Tenancy, unlisted: Tenancy) {
   require identical(unlisted, Tenancy { ..listed, crops: none })
 
   claim if settle(listed) returns first { settle(unlisted) returns second and first == second }
+}
+
+// However the rent is divided among the fields, each has the same crop, treatments and deductions.
+pub proof fn own_rents_change_no_other_item(one: Tenancy, other: Tenancy, i: Int) {
+  require differ_only_in_rent(one, other, i)
+
+  claim if settle(one) returns first and settle(other) returns second {
+    first.fields[i].standing_crop == second.fields[i].standing_crop
+  }
+
+  claim if settle(one) returns first and settle(other) returns second {
+    every j in 0..one.fields[i].treatments.size {
+      first.fields[i].treatments[j].value == second.fields[i].treatments[j].value
+    }
+  }
+
+  // The two can be swapped, so neither has a breach that the other lacks.
+  claim if settle(one) returns first and settle(other) returns second {
+    every breach in first.fields[i].breaches { second.fields[i].breaches.has(breach) }
+  }
+
+  if settle(one) returns first and settle(other) returns second {
+    same_field_has_same_breaches(first.fields[i].breaches, second.fields[i].breaches, one, other, i)
+  }
+}
+
+// The terms are the same, and so is the field at `i`, apart from its rent. The others may differ.
+pub spec fn differ_only_in_rent(one: Tenancy, other: Tenancy, i: Int) -> Bool {
+  field = one.fields.get(i) else return false
+  twin = other.fields.get(i) else return false
+  identical(other, Tenancy { ..one, fields: other.fields })
+    and twin
+      == Field { ..field, fixed_rent: twin.fixed_rent, rent_per_hectare: twin.rent_per_hectare }
+}
+
+proof fn same_field_has_same_breaches(
+  first: [Breach],
+  second: [Breach],
+  one: Tenancy,
+  other: Tenancy,
+  i: Int,
+) {
+  require differ_only_in_rent(one, other, i) and one.has_sound_promises()
+
+  require are_breaches_of(first, one, one.fields[i])
+    and are_breaches_of(second, other, other.fields[i])
+
+  claim every breach in first { second.has(breach) }
+
+  prove grown_in(one.fields[i]) == grown_in(other.fields[i])
+  prove every promise in one.promises {
+    every year: Int {
+      is_broken(one, one.fields[i], promise, year)
+        == is_broken(other, other.fields[i], promise, year)
+    }
+  }
+
+  prove every breach in first {
+    any found in second {
+      found.promise == breach.promise and found.year == breach.year
+    }
+  }
+
+  prove every a in one.promises {
+    every b in one.promises {
+      if a.name == b.name { a.deduction_per_hectare == b.deduction_per_hectare }
+    }
+  }
+
+  prove every breach in first {
+    every found in second {
+      if found.promise == breach.promise { found.deduction == breach.deduction }
+    }
+  }
 }
 
 // Whatever the promises say, the tenant isn't charged for a year that ended before the lease began,
