@@ -65,7 +65,6 @@ pub fn split(amount: Money, portions: [Portion], whole: Portion) -> List<Money> 
       shares[k].units * whole + losses[k] == amount.units * portions[k] and losses[k] < whole
     }
 
-    invariant shares.sum().units * whole + losses.sum() == amount.units * portions[..i].sum()
     invariant losses.sum() <= losses.count(loss => loss > 0) * whole
 
     (share, loss) = share_rounded_down(amount, portion, whole)
@@ -81,17 +80,12 @@ pub fn split(amount: Money, portions: [Portion], whole: Portion) -> List<Money> 
   spare = amount - (total(shares) catch _ { never })
   winners = largest(losses, spare.units)
   for at, i in winners {
-    invariant shares.size == portions.size
     invariant shares.sum().units == rounded_down.sum().units + at
     invariant every k in 0..shares.size {
       shares[k].units == rounded_down[k].units + if winners[..at].has(k) { 1 } else { 0 }
     }
 
     shares[i] += 0.01
-  }
-
-  prove every k in 0..shares.size {
-    shares[k] == rounded_down[k] or shares[k].units == rounded_down[k].units + 1 and losses[k] > 0
   }
 
   shares

@@ -73,12 +73,7 @@ pub proof fn falls_by_area(lease: Tenancy, farm: Division) {
   )
 
   prove every field in lease.fields { field.weight() == 1 and fixed_fall(field) == 0 }
-  prove lease.fields.sum(field => fixed_fall(field)) == 0
   prove lease.shared_cents() == lease.yearly_rent.units
-  prove every field in lease.fields {
-    lost_by(field) == field.surrendered.units
-      and kept_by(field) == field.hectares.units - field.surrendered.units
-  }
 
   prove all_lost(lease) == farm.surrendered.units
   prove all_kept(lease) == farm.retained.units

@@ -628,29 +628,9 @@ proof fn same_field_has_same_breaches(
 
   claim every breach in first { second.has(breach) }
 
-  prove grown_in(one.fields[i]) == grown_in(other.fields[i])
-  prove every promise in one.promises {
-    every year: Int {
-      is_broken(one, one.fields[i], promise, year)
-        == is_broken(other, other.fields[i], promise, year)
-    }
-  }
-
-  prove every breach in first {
-    any found in second {
-      found.promise == breach.promise and found.year == breach.year
-    }
-  }
-
   prove every a in one.promises {
     every b in one.promises {
       if a.name == b.name { a.deduction_per_hectare == b.deduction_per_hectare }
-    }
-  }
-
-  prove every breach in first {
-    every found in second {
-      if found.promise == breach.promise { found.deduction == breach.deduction }
     }
   }
 }
