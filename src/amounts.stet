@@ -120,7 +120,10 @@ fn share_rounded_down(amount: Money, part: Portion, whole: Portion) -> (Money, P
   cents = i128(amount.units).mul_div(part, whole, :floor) else never
 
   // The products may wrap, but their difference is exact, since it's less than `whole`.
-  (Balance.units(Int(cents)), i128(amount.units) *% part -% cents *% whole)
+  prove 0 <= amount.units * part - cents * whole < whole
+
+  loss = i128(amount.units) *% part -% cents *% whole
+  (Balance.units(Int(cents)), loss)
 }
 
 // Returns what a rate comes to over an area, to the nearest cent.

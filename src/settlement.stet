@@ -127,6 +127,7 @@ fn work_out(lease: Tenancy) -> Settlement fails TooLarge {
       and result.yearly_rent.after == result.fields.sum(field => field.yearly_rent.after)
   }
 
+  // Kept land loses no rent, and land that's gone keeps none. A kept fixed rent stays as agreed.
   claim if succeeds {
     every i, field in lease.fields { result.fields[i].yearly_rent.follows_the_land(field) }
   }
@@ -645,6 +646,15 @@ pub proof fn no_year_is_charged_unfairly(lease: Tenancy, i: Int) {
       breach.year >= lease.first_day.year
         and (breach.year < lease.taken_back_on.year
           or any crop in grown_in(lease.fields[i]) { crop.date.year == breach.year })
+    }
+  }
+
+  // Every breach is of some promise, and no promise can be broken before the lease's first year.
+  prove if lease.has_sound_promises() {
+    every promise in lease.promises {
+      every year: Int {
+        if is_broken(lease, lease.fields[i], promise, year) { year >= lease.first_day.year }
+      }
     }
   }
 }

@@ -128,6 +128,7 @@ internal spec fn Tenancy.makes_sense(self) -> Bool {
 }
 
 internal spec fn Tenancy.has_sound_rents(self) -> Bool {
+  opaque
   @fields.all(field => field.fixed_rent is none or field.rent_per_hectare is none)
     and (@fields.all(field => field.rent_per_hectare is none)
       or @fields.all(field => field.rent_per_hectare is not none or field.fixed_rent is not none))
