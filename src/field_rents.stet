@@ -79,6 +79,18 @@ pub proof fn falls_by_area(lease: Tenancy, farm: Division) {
   prove all_kept(lease) == farm.retained.units
 }
 
+proof fn shared_rent_is_carried(lease: Tenancy) {
+  require lease.has_sound_rents() and lease.fields.all(field => field.has_sound_areas())
+
+  claim lease.shared_cents() == 0 or all_lost(lease) + all_kept(lease) > 0
+
+  prove every field in lease.fields {
+    lost_by(field) >= 0
+      and kept_by(field) >= 0
+      and (field.weight() == 0 or lost_by(field) + kept_by(field) > 0)
+  }
+}
+
 // Returns a rent for each of the tenancy's fields. The fall and what's left are split separately,
 // so that no spare cent takes rent off a field that's kept, or leaves any on one that's gone.
 pub fn by_field(lease: Tenancy) -> List<YearlyRent> fails TooLarge {
@@ -107,13 +119,7 @@ pub fn by_field(lease: Tenancy) -> List<YearlyRent> fails TooLarge {
   whole = amounts.total_portion([lost_total, kept_total])
 
   prove lost_total == all_lost(lease) and kept_total == all_kept(lease)
-  prove every field in lease.fields {
-    lost_by(field) >= 0
-      and kept_by(field) >= 0
-      and (field.weight() == 0 or lost_by(field) + kept_by(field) > 0)
-  }
-
-  prove shared == 0 or whole > 0
+  proof shared_rent_is_carried(lease)
 
   // There may be no shared rent, and then no land need carry it.
   fall = if shared == 0 { 0 } else { amounts.share(shared, lost_total, whole) }
@@ -145,6 +151,10 @@ pub fn by_field(lease: Tenancy) -> List<YearlyRent> fails TooLarge {
     )
     prove field.fixed_rent is none or falls[i] == 0 and rests[i] == 0
 
+    // Land that isn't there has no portion, and so gets no share.
+    prove (field.surrendered > 0 or falls[i] == 0)
+      and (field.surrendered < field.hectares or rests[i] == 0)
+
     rents.push(rent_of(field, falls[i], rests[i]))
   }
 
@@ -156,6 +166,11 @@ fn rent_of(field: Field, fall: Money, rest: Money) -> YearlyRent {
   proved require field.has_sound_areas() and fall.units + rest.units <= Int.max_value()
 
   claim result.before == result.reduction + result.after
+  claim if (field.surrendered > 0 or fall == 0)
+      and (field.surrendered < field.hectares or rest == 0) {
+    result.follows_the_land(field)
+  }
+
   claim if field.fixed_rent is some(fixed) {
     result.before == fixed and result.reduction.units == fixed_fall(field)
   } else {

@@ -629,6 +629,7 @@ proof fn same_field_has_same_breaches(
 
   claim every breach in first { second.has(breach) }
 
+  // A breach names its promise, and that name gives just one rate.
   prove every a in one.promises {
     every b in one.promises {
       if a.name == b.name { a.deduction_per_hectare == b.deduction_per_hectare }
