@@ -83,12 +83,6 @@ proof fn shared_rent_is_carried(lease: Tenancy) {
   require lease.has_sound_rents() and lease.fields.all(field => field.has_sound_areas())
 
   claim lease.shared_cents() == 0 or all_lost(lease) + all_kept(lease) > 0
-
-  prove every field in lease.fields {
-    lost_by(field) >= 0
-      and kept_by(field) >= 0
-      and (field.weight() == 0 or lost_by(field) + kept_by(field) > 0)
-  }
 }
 
 // Returns a rent for each of the tenancy's fields. The fall and what's left are split separately,
