@@ -1,7 +1,7 @@
 # Notes
 
 ## Open questions about the spec
-None.
+- Does anyone read old `--json` output back into the library? One from before fields had a `yearly_rent` doesn't decode as a `Settlement`, since every field now has one. The program itself reads only tenancies, so settling the same file again gives the same amounts, with the rents added.
 
 ## Rules that must always hold
 1. No land appears or vanishes: the surrendered and retained areas add up exactly to the original area, in each field and over the farm.
