@@ -1,7 +1,8 @@
 # Notes
 
 ## Open questions about the spec
-- Does anyone read old `--json` output back into the library? One from before fields had a `yearly_rent` doesn't decode as a `Settlement`, since every field now has one. The program itself reads only tenancies, so settling the same file again gives the same amounts, with the rents added.
+- Under `harvest_or_year`, may a field that's harvested every year be counted in years? It is, while the treatment's anniversary has come and that year's harvest hasn't. Take lime of 2022-09-05, harvests each October from 2023 to 2025, and land that goes on 2026-09-10: that's 4 years, where `harvest` gives 3 harvests. The owner asked for harvests on such a field. But with no harvests it has to be 4 years, so 3 steps would mean that harvests had raised its value, against rule 2.
+- Under `harvest_or_year`, how is a field counted that's harvested in only some years? The owner didn't say. It goes by the larger count, which is the fewest steps that rule 2 allows. So two harvests in the first year and none in the next two are 3 years, and not 4 steps.
 
 ## Rules that must always hold
 1. No land appears or vanishes: the surrendered and retained areas add up exactly to the original area, in each field and over the farm.
@@ -15,6 +16,7 @@
 9. The fields' rents add up exactly to the farm's, before and after. A field that's kept whole loses none of its rent, and one that's wholly surrendered keeps none.
 10. A fixed rent that's kept whole stays exactly as agreed, whatever other land goes.
 11. Fixed rents and rates change no crop, treatment or deduction. With neither, the fall in the farm's rent and every refund go by area.
+12. On a field with no harvest since a treatment, a `harvest_or_year` table gives it exactly what `year` would.
 
 ## Other rules
 - A field's crops and treatments cover it evenly. If they don't, as with drains under only the part that's kept, the agent lists it as two fields.
@@ -27,6 +29,7 @@
 - Each table says whether a standing crop uses up a treatment. It never uses up one that was applied on `taken_back_on`, whenever it's due.
 - Harvests of different crops on one day each count, as do repeated treatments and prepayments. A repeated unharvested crop is accepted, and changes nothing.
 - A year is used up on each anniversary of the treatment. That of 29 February is 1 March in other years.
+- A `harvest_or_year` table counts the harvests since a treatment or its whole years, whichever are more. A standing crop isn't a harvest there. The item's `used_up_by` says which was counted: a tie is `harvest`, unless both are 0.
 - A treatment from before the lease's first day is valued like any other, since the lease may be a renewal.
 - Consent counts if it's given after the work, even after `taken_back_on`.
 - A standing crop is valued at its sale less the costs to come, and not at what the tenant has spent on it. One that would cost more to finish than it would sell for is worth nothing.
@@ -38,6 +41,7 @@
 - Crop names match whatever their case, the spaces around their words, and any characters that can't be seen. A treatment's `kind` and a promise's `fields` have to be spelled exactly.
 - Deductions aren't capped at the compensation, so the tenant can end up owing money.
 - A field that's kept whole is in the JSON with its items at zero. The statement has one line for its area, and one for its rent.
+- Old tenancy files must still open. An old settlement's JSON needn't decode, since nobody reads one back.
 - A tenancy is refused, with the first problem found, if:
   - it surrenders no land, or a field has no area or surrenders more than it has
   - two fields or two promises have names that match as crop names do
