@@ -54,6 +54,7 @@ pub type Totals = settlement.Totals
 pub type Division = land.Division
 pub type CropItem = crops.CropItem
 pub type TreatmentItem = treatments.TreatmentItem
+pub type CountedStep = treatments.CountedStep
 pub type Breach = rotation.Breach
 pub type PrepaidRent = rent.PrepaidRent
 pub type YearlyRent = field_rents.YearlyRent

@@ -3,6 +3,7 @@ import json
 import ./samples { harvest, refusal, yearly }
 import ./settlement { settle }
 import ./tenancy { Tenancy }
+import ./treatments { TreatmentItem }
 
 const hill_farm: Str = embed "../examples/hill-farm.json"
 
@@ -150,4 +151,21 @@ test "rates change the rent and the refunds, and no other item" {
     expect field.treatments == by_area.fields[i].treatments
     expect field.breaches == by_area.fields[i].breaches
   }
+}
+
+test "one lime table serves the arable and a pasture" {
+  either = (`"harvest",`, `"harvest_or_year",`)
+  settled = settle(example([either]))
+  lime = settled.fields[0].treatments[0]
+  expect lime is TreatmentItem { value: 1080, used_up_by: :harvest, steps: 2, .. }
+  expect settled.totals.due_to_tenant == 32_446.81
+  expect settled == settle(example([]))
+
+  pasture = """
+    \{"name": "Top Pasture", "hectares": 10, "surrendered": 10,
+     "treatments": [\{"kind": "lime", "applied_on": "2022-09-05", "cost": 2000}]}
+    """
+  fields = settle(example([either, (`"hectares": 20}`, "\"hectares\": 20}, {pasture}")])).fields
+  expect fields[0].treatments[0] == lime
+  expect fields[3].treatments[0] is TreatmentItem { value: 800, used_up_by: :year, steps: 3, .. }
 }

@@ -161,6 +161,13 @@ test "a value that breaks its own rule is refused" with scenarios {
   })
 }
 
+test "an unknown used_up_by is refused, with the choices" with scenarios {
+  with_tool(() => {
+    choices = "harvest, harvest_or_standing_crop, year or harvest_or_year"
+    expect_refused(`"year",`, `"month",`, "\"tables.*.used_up_by, line 17\": must be {choices}")
+  })
+}
+
 test "a file that can't be read exits with 2" with scenarios {
   with_tool(() => {
     expect run_command("x")

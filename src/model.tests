@@ -10,7 +10,7 @@ import ./samples { day, halving, lease_of, paid, promise, standing, top_field }
 import ./settlement { settle }
 import ./statement
 import ./tenancy { Field, Tenancy }
-import ./treatments { BenefitTable, Consent, Step, Treatment }
+import ./treatments { BenefitTable, Consent, CountedStep, Step, Treatment }
 
 // A farm's history is seven years long, and the land goes at the end of it.
 const last_half_year = 14
@@ -102,22 +102,30 @@ fn rounded(exact: Int, divisor: Int) -> Int {
   exact / divisor + if 2 * (exact % divisor) >= divisor { 1 } else { 0 }
 }
 
+// What's counted for a work, and how many.
+fn work_steps(plot: Plot, work: Work) -> (CountedStep, Int) {
+  var years = 0, harvests = 0
+  while work.when + 2 * (years + 1) <= last_half_year { years += 1 }
+  for (_, when) in plot.harvests {
+    if when > work.when { harvests += 1 }
+  }
+
+  is_crop_later = plot.standing is not none and work.when != last_half_year
+  match work.kind {
+    :year => (:year, years)
+    :harvest => (:harvest, harvests)
+    :harvest_or_standing_crop if is_crop_later => (:harvest_or_standing_crop, harvests + 1)
+    :harvest_or_standing_crop => (:harvest_or_standing_crop, harvests)
+    :harvest_or_year if harvests == 0 => (:year, years)
+    :harvest_or_year if harvests < years => (:year, years)  // Harvests can't give steps back.
+    :harvest_or_year => (:harvest, harvests)
+  }
+}
+
 fn work_cents(terms: Terms, plot: Plot, work: Work) -> Int {
   if terms.needs_consent and not work.has_consent { return 0 }
 
-  var steps = 0
-  if work.kind == :year {
-    while work.when + 2 * (steps + 1) <= last_half_year { steps += 1 }
-  } else {
-    for (_, when) in plot.harvests {
-      if when > work.when { steps += 1 }
-    }
-
-    if work.kind == :harvest_or_standing_crop and plot.standing is not none {
-      if work.when != last_half_year { steps += 1 }
-    }
-  }
-
+  (_, steps) = work_steps(plot, work)
   spent = rounded(Int(work.cents) * plot.lost, Int(plot.kept) + plot.lost)
   if steps > 2 { 0 } else { rounded(spent, 1 << steps) }
 }
@@ -227,6 +235,8 @@ test "a settlement matches the model" (terms: Terms, drawn: List<Plot>) {
     broken = broken_years(terms, plot)
     expect (field.rent_refund.units * lost - refund * plot.lost).abs() < lost  // Within a cent.
     expect field.treatments.map(item => item.value.units) == values
+    expect field.treatments.map(item => (item.used_up_by, Int(item.steps)))
+      == plot.works.map(work => work_steps(plot, work))
     expect field.breaches.map(breach => breach.year) == broken
 
     balance = values.sum() + crop_cents(plot) - broken.size * rounded(8000 * Int(plot.lost), 10_000)

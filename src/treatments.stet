@@ -12,7 +12,10 @@ pub type Percent = Percentage where 0 <= it <= 100, "must be from 0 to 100"
 const all_of_it: Percent = 100
 
 // What moves a treatment one step along its table.
-pub type Step = harvest | harvest_or_standing_crop | year
+pub type Step = harvest | harvest_or_standing_crop | year | harvest_or_year
+
+// What was counted for one treatment. Under `harvest_or_year`, that's one or the other.
+pub type CountedStep = harvest | harvest_or_standing_crop | year
 
 pub data BenefitTable is Json {
   needs_consent: Bool,  // It has no default, so that leaving it out can't waive the owner's say.
@@ -40,7 +43,7 @@ pub data TreatmentItem is Json {
   kind: Text,
   applied_on: Date,
   surrendered_cost: Money,  // The part of the cost that was spent on the surrendered land.
-  used_up_by: Step,
+  used_up_by: CountedStep,
   steps: Size,
   percent_left: Percent,
   lacks_consent: Bool,
@@ -54,7 +57,7 @@ internal fn BenefitTable.left_after(self, steps: Size) -> Percent {
 // Something that's spread on the day of a harvest goes on the stubble, so that harvest took none.
 // The standing crop could be cut as early as the day that the land goes, so it counts as a harvest
 // of that day would. If it counted for more, cutting it would give a step back.
-fn History.steps_since(self, applied_on: Date, step: Step) -> Size {
+fn History.steps_since(self, applied_on: Date, step: CountedStep) -> Size {
   require applied_on <= @taken_back_on
 
   harvests = @harvests.count(harvest => harvest.date > applied_on)
@@ -63,6 +66,22 @@ fn History.steps_since(self, applied_on: Date, step: Step) -> Size {
     :harvest => harvests
     :harvest_or_standing_crop => if is_crop_later { harvests + 1 } else { harvests }
     :year => applied_on.months_until(@taken_back_on) / 12
+  }
+}
+
+// Under `harvest_or_year`, the larger count is taken. If any harvest at all meant going by
+// harvests, a first cut of an old pasture would give its years back.
+fn History.counted_step(self, applied_on: Date, step: Step) -> CountedStep {
+  require applied_on <= @taken_back_on
+
+  match step {
+    :harvest => :harvest
+    :harvest_or_standing_crop => :harvest_or_standing_crop
+    :year => :year
+    :harvest_or_year => {
+      harvests = @steps_since(applied_on, :harvest)
+      if harvests > 0 and harvests >= @steps_since(applied_on, :year) { :harvest } else { :year }
+    }
   }
 }
 
@@ -82,6 +101,19 @@ internal spec fn Treatment.steps_taken(self, step: Step, history: History) -> In
     :harvest => later_harvests
     :harvest_or_standing_crop => later_harvests + later_crops
     :year => anniversaries(@applied_on, history.taken_back_on)
+    :harvest_or_year => max(later_harvests, anniversaries(@applied_on, history.taken_back_on))
+  }
+}
+
+// The rule for what a treatment's steps are called, as the claims state it.
+spec fn Treatment.step_shown(self, step: Step, history: History) -> CountedStep {
+  harvests = @steps_taken(:harvest, history)
+  match step {
+    :harvest => :harvest
+    :harvest_or_standing_crop => :harvest_or_standing_crop
+    :year => :year
+    :harvest_or_year if harvests == 0 or harvests < @steps_taken(:year, history) => :year
+    :harvest_or_year => :harvest
   }
 }
 
@@ -112,7 +144,7 @@ internal spec fn TreatmentItem.shows_working(
   @kind == treatment.kind
     and @applied_on == treatment.applied_on
     and field.is_surrendered_share(@surrendered_cost, of: treatment.cost)
-    and @used_up_by == table.used_up_by
+    and @used_up_by == treatment.step_shown(table.used_up_by, history)
     and @steps == treatment.steps_taken(table.used_up_by, history)
     and @percent_left == (table.percent_left.get(@steps) else 0)
     and @lacks_consent == (table.needs_consent and treatment.consent is none)
@@ -135,7 +167,8 @@ internal fn Treatment.valued(
   claim result.shows_working(self, table, history, field)
 
   surrendered_cost = field.surrendered_share(@cost)
-  steps = history.steps_since(@applied_on, table.used_up_by)
+  used_up_by = history.counted_step(@applied_on, table.used_up_by)
+  steps = history.steps_since(@applied_on, used_up_by)
   percent_left = table.left_after(steps)
   lacks_consent = table.needs_consent and @consent is none
   unused = amounts.share(surrendered_cost, percent_left.units, all_of_it.units)
@@ -143,7 +176,7 @@ internal fn Treatment.valued(
     kind: @kind,
     applied_on: @applied_on,
     surrendered_cost,
-    used_up_by: table.used_up_by,
+    used_up_by,
     steps,
     percent_left,
     lacks_consent,
