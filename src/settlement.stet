@@ -11,7 +11,7 @@ import ./land { Division }
 import ./rent { PrepaidRent }
 import ./rotation { Breach, Cropping, Promise }
 import ./tenancy { Field, Problem, Tenancy }
-import ./treatments { History, Treatment, TreatmentItem }
+import ./treatments { BenefitTable, History, Step, Treatment, TreatmentItem }
 
 pub data Settlement is Json {
   taken_back_on: Date,
@@ -573,6 +573,92 @@ pub proof fn unharvested_crops_change_no_value(before: Tenancy, after: Tenancy, 
       second.fields[i].treatments[j].value == first.fields[i].treatments[j].value
     }
   }
+}
+
+// On a field with no harvest since a treatment, `harvest_or_year` gives it just what `year` would.
+pub proof fn uncropped_land_goes_by_years(either: Tenancy, by_year: Tenancy, i: Int, j: Int) {
+  require differ_only_in_step(either, by_year, :year, i, j)
+  require every harvest in either.fields[i].harvests {
+    harvest.date <= either.fields[i].treatments[j].applied_on
+  }
+
+  claim if settle(either) returns first and settle(by_year) returns second {
+    first.fields[i].treatments[j] == second.fields[i].treatments[j]
+  }
+
+  compare_settled_items(either, by_year, :year, i, j)
+}
+
+// Under `harvest_or_year`, the owner never pays more than under `harvest` or under `year`, and the
+// tenant always gets what one of them would give, with the same working.
+pub proof fn one_table_serves_for_both(
+  either: Tenancy,
+  by_harvest: Tenancy,
+  by_year: Tenancy,
+  i: Int,
+  j: Int,
+) {
+  require differ_only_in_step(either, by_harvest, :harvest, i, j)
+  require differ_only_in_step(either, by_year, :year, i, j)
+
+  claim if settle(either) returns settled
+      and settle(by_harvest) returns first
+      and settle(by_year) returns second {
+    item = settled.fields[i].treatments[j]
+    item.value == min(first.fields[i].treatments[j].value, second.fields[i].treatments[j].value)
+      and (item == first.fields[i].treatments[j] or item == second.fields[i].treatments[j])
+  }
+
+  compare_settled_items(either, by_harvest, :harvest, i, j)
+  compare_settled_items(either, by_year, :year, i, j)
+}
+
+proof fn compare_settled_items(either: Tenancy, other: Tenancy, step: Step, i: Int, j: Int) {
+  require differ_only_in_step(either, other, step, i, j) and step is :harvest | :year
+
+  claim if settle(either) returns first and settle(other) returns second {
+    treatment = either.fields[i].treatments[j]
+    history = history_of(either, either.fields[i])
+    item = first.fields[i].treatments[j]
+    plain = second.fields[i].treatments[j]
+    item.value <= plain.value
+      and (treatment.step_shown(step, history) != treatment.step_shown(:harvest_or_year, history)
+        or item == plain)
+  }
+
+  field = either.fields[i]
+  treatment = field.treatments[j]
+  if settle(either) returns first
+      and settle(other) returns second
+      and either.tables.get(treatment.kind) is some(table) {
+    prove first.fields[i].hectares == second.fields[i].hectares
+    treatments.compare_with_plain_table(
+      first.fields[i].treatments[j],
+      second.fields[i].treatments[j],
+      step,
+      treatment,
+      table,
+      history_of(either, field),
+      first.fields[i].hectares,
+    )
+  }
+}
+
+// The table for field i's treatment j goes by `harvest_or_year` in one tenancy, and by `step` in
+// the other. Nothing else differs, except perhaps other tables.
+pub spec fn differ_only_in_step(
+  either: Tenancy,
+  other: Tenancy,
+  step: Step,
+  i: Int,
+  j: Int,
+) -> Bool {
+  field = either.fields.get(i) else return false
+  treatment = field.treatments.get(j) else return false
+  table = either.tables.get(treatment.kind) else return false
+  identical(other, Tenancy { ..either, tables: other.tables })
+    and table.used_up_by == :harvest_or_year
+    and other.tables.get(treatment.kind) == BenefitTable { ..table, used_up_by: step }
 }
 
 // A list of agreed crops can get a tenancy refused, but changes nothing in its settlement.

@@ -106,7 +106,7 @@ internal spec fn Treatment.steps_taken(self, step: Step, history: History) -> In
 }
 
 // The rule for what a treatment's steps are called, as the claims state it.
-spec fn Treatment.step_shown(self, step: Step, history: History) -> CountedStep {
+internal spec fn Treatment.step_shown(self, step: Step, history: History) -> CountedStep {
   harvests = @steps_taken(:harvest, history)
   match step {
     :harvest => :harvest
@@ -149,6 +149,26 @@ internal spec fn TreatmentItem.shows_working(
     and @percent_left == (table.percent_left.get(@steps) else 0)
     and @lacks_consent == (table.needs_consent and treatment.consent is none)
     and @value.units == if @lacks_consent { 0 } else { unused }
+}
+
+// How an item under a `harvest_or_year` table compares with that under `harvest` or `year`.
+internal proof fn compare_with_plain_table(
+  item: TreatmentItem,
+  plain: TreatmentItem,
+  step: Step,
+  treatment: Treatment,
+  table: BenefitTable,
+  history: History,
+  field: Division,
+) {
+  require table.used_up_by == :harvest_or_year and step is :harvest | :year
+  require item.shows_working(treatment, table, history, field)
+  require plain.shows_working(treatment, BenefitTable { ..table, used_up_by: step }, history, field)
+
+  claim item.value <= plain.value
+  claim if treatment.step_shown(step, history) == treatment.step_shown(:harvest_or_year, history) {
+    item == plain
+  }
 }
 
 internal fn Treatment.valued(
