@@ -35,6 +35,13 @@ grep -q 'The owner pays the tenant  *14,000,000.00$' statement
 "$PROGRAM" --json estate.json > settlement.json
 grep -q '"due_to_tenant": 14000000.00' settlement.json
 
+# Under harvest_or_year, only each field's last lime has had no harvest, and so goes by years.
+sed 's/"used_up_by": "harvest"/"used_up_by": "harvest_or_year"/' estate.json > either.json
+"$PROGRAM" either.json > statement
+grep -q 'The owner pays the tenant  *14,000,000.00$' statement
+test "$(grep -c 'after 0 years' statement)" = 20000
+test "$(grep -c 'after [1-9] harvest' statement)" = 180000
+
 # The field has 200,000 crops, each of which is agreed, harvested and grazed on the same day.
 awk 'function list(format) {
   for (crop = 1; crop <= 200000; crop++) printf "%s" format, (crop > 1 ? "," : ""), crop
