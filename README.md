@@ -8,7 +8,7 @@ A library that settles a farm tenancy when fields are taken back early, and a sm
     tmp/farm-lease examples/hill-farm.json          # a statement for people
     tmp/farm-lease --json examples/hill-farm.json   # the same settlement as JSON
 
-[examples/hill-farm.json](examples/hill-farm.json) uses every kind of input but an unharvested crop and a field's own rent, and [examples/hill-farm.txt](examples/hill-farm.txt) is its statement. [examples/hill-farm-settled.json](examples/hill-farm-settled.json) is what `--json` prints for it. [examples/house-farm.json](examples/house-farm.json) has a fixed rent and rates, and has its [statement](examples/house-farm.txt) and its [JSON](examples/house-farm-settled.json) too. With no file, the command reads standard input. It exits with 1 if the tenancy is refused, 2 for a wrong option or a file that can't be read, and 3 if the settlement couldn't all be written, as to a full disk or a closed pipe.
+[examples/hill-farm.json](examples/hill-farm.json) uses every kind of input but an unharvested crop, a field's own rent and a `harvest_or_year` table, and [examples/hill-farm.txt](examples/hill-farm.txt) is its statement. [examples/hill-farm-settled.json](examples/hill-farm-settled.json) is what `--json` prints for it. [examples/house-farm.json](examples/house-farm.json) has a fixed rent and rates, and has its [statement](examples/house-farm.txt) and its [JSON](examples/house-farm-settled.json) too. With no file, the command reads standard input. It exits with 1 if the tenancy is refused, 2 for a wrong option or a file that can't be read, and 3 if the settlement couldn't all be written, as to a full disk or a closed pipe.
 
 ## The library
 
@@ -46,10 +46,11 @@ The names are the same in JSON and in the library. Money has up to two decimal p
 | An unharvested crop | `crop`, `date` (when it was grazed or plowed in) |
 | A standing crop | `crop`, `harvest_due`, `tonnes_per_hectare`, `price_per_tonne`, `costs_to_come_per_hectare` |
 | A treatment | `kind` (its table's name), `applied_on`, `cost` for the whole field, `consent`? (`given_on`, `reference`) |
-| A table | `needs_consent`, `used_up_by` (`harvest`, `harvest_or_standing_crop` or `year`), `percent_left` |
+| A table | `needs_consent`, `used_up_by` (`harvest`, `harvest_or_standing_crop`, `year` or `harvest_or_year`), `percent_left` |
 | A promise | `name`, `crops`, `rule`, `deduction_per_hectare`, `fields`? (otherwise all of them) |
 
 - **A treatment** earns a percentage of what was spent on the surrendered land. `"percent_left": [100, 50, 25]` gives 100% at first, 50% after one harvest or whole year, 25% after two, and then nothing. A table that rises is refused.
+- **Choose `harvest_or_year`** for something that wears off whether or not a crop is taken, as lime does, so that one table serves both arable and pasture. It counts the harvests since the treatment or its whole years, whichever are more. So a pasture goes by years, and a field that's harvested every year goes by harvests, except between the treatment's anniversary and a harvest that has yet to catch up with it. A standing or unharvested crop isn't counted. The item's `used_up_by`, a `CountedStep` in the library, is then `harvest` or `year`, and the statement reads "after 3 harvests" or "after 3 years" to match.
 - **A standing crop** earns its yield times its price, less the costs to come, on the surrendered land.
 - **An unharvested crop**, such as grazed clover, keeps or breaks a promise as a harvest would, and uses up no treatment.
 - **A promise's rule** is `{"type": "at_most", "times": 2, "in_years": 3}`, which limits how often its crops are grown, or `{"type": "grow_in", "year": 2025}`, which asks for one of them in that year. Each year in which it's broken is charged on the surrendered land.
@@ -70,7 +71,8 @@ The names are the same in JSON and in the library. Money has up to two decimal p
 
 `settle` is proved never to panic. It's proved to refuse every tenancy whose dates, areas, names, crops, rents or tables don't fit together, or that repeats a harvest, as NOTES.md lists, and to refuse no other except as too large. These are proved of every settlement that it returns:
 - **Land.** Surrendered and retained areas add up exactly to the original area, in each field and over the farm.
-- **Treatments.** A treatment earns what its table gives for its field's later harvests, or for its anniversaries. That never exceeds its cost, and never rises when another harvest is added to its field, or when the standing crop is harvested on `taken_back_on` or any later day. Its field's unharvested crops don't change it. The working beside it (its cost on the surrendered land, its steps and its percentage) is right, and is what gave its value.
+- **Treatments.** A treatment earns what its table gives for its field's later harvests, for its anniversaries, or under `harvest_or_year` for whichever are more. That never exceeds its cost, and never rises when another harvest is added to its field, or when the standing crop is harvested on `taken_back_on` or any later day. Its field's unharvested crops don't change it. The working beside it (its cost on the surrendered land, what was counted, its steps and its percentage) is right, and is what gave its value.
+- **`harvest_or_year`.** A treatment earns the lesser of what `harvest` and `year` would give it, and has the same item as under one of them. With no harvest since the treatment, that's the item that `year` would give.
 - **Consent.** A treatment that needed consent earns nothing unless a consent is recorded.
 - **Crops.** A standing crop earns its sale less the costs to come, on the surrendered land, or nothing if those costs are larger.
 - **Promises.** Each year in which a promise was broken is charged once, at its rate on the surrendered land, and nothing else is. An unharvested crop counts as a harvest of its date, and the standing crop counts in the year that it's due. No year that ended before the lease began is charged, and nor is one that isn't over, unless the field has a crop of that year.
