@@ -69,27 +69,30 @@ The names are the same in JSON and in the library. Money has up to two decimal p
 
 ## What's proved, and what's tested
 
-`settle` is proved never to panic. It's proved to refuse every tenancy whose dates, areas, names, crops, rents or tables don't fit together, or that repeats a harvest, as NOTES.md lists, and to refuse no other except as too large. These are proved of every settlement that it returns:
+`settle` is proved never to panic. It's proved to refuse every tenancy whose dates, areas, names, crops, rents or tables don't fit together, or that repeats a harvest, as NOTES.md lists. It refuses no other, except as too large.
+
+These are proved of every settlement that it returns:
 - **Land.** Surrendered and retained areas add up exactly to the original area, in each field and over the farm.
-- **Treatments.** A treatment earns what its table gives for its field's later harvests, for its anniversaries, or under `harvest_or_year` for whichever are more. That never exceeds its cost, and never rises when another harvest is added to its field, or when the standing crop is harvested on `taken_back_on` or any later day. Its field's unharvested crops don't change it. The working beside it (its cost on the surrendered land, what was counted, its steps and its percentage) is right, and is what gave its value.
-- **`harvest_or_year`.** A treatment earns the lesser of what `harvest` and `year` would give it, and has the same item as under one of them. With no harvest since the treatment, that's the item that `year` would give.
+- **Treatments.** A treatment earns its table's percentage of what was spent on the surrendered land, and never more than it cost. Its harvests or whole years are counted as its table says, and so is the standing crop. The working beside it is right, and is what gave its value.
+- **More harvests never raise a treatment's value.** That includes harvesting the standing crop, on `taken_back_on` or any later day. Unharvested crops don't change the value at all.
+- **`harvest_or_year`.** A treatment earns the lesser of what `harvest` and `year` would give it, and shows the working of one of them. With no harvest since the treatment, its value and working are just those of `year`.
 - **Consent.** A treatment that needed consent earns nothing unless a consent is recorded.
-- **Crops.** A standing crop earns its sale less the costs to come, on the surrendered land, or nothing if those costs are larger.
-- **Promises.** Each year in which a promise was broken is charged once, at its rate on the surrendered land, and nothing else is. An unharvested crop counts as a harvest of its date, and the standing crop counts in the year that it's due. No year that ended before the lease began is charged, and nor is one that isn't over, unless the field has a crop of that year.
+- **Standing crops.** A standing crop earns its sale less the costs to come, on the surrendered land, or nothing if those costs are larger.
+- **Promises.** Each year in which a promise was broken is charged once, at its rate on the surrendered land, and nothing else is. An unharvested crop counts as a harvest of its date, and the standing crop counts in the year that it's due. A year that ended before the lease began is never charged. A year that isn't over can be charged only if the field has a crop of that year.
 - **Agreed crops.** A tenancy that's settled with a list of them has just the same settlement without it.
-- **Yearly rent.** A fixed rent falls in proportion to its field's surrendered area, and the shared rent by the part that the surrendered land carries, each to the nearest cent. A field's parts of that fall and of what's left are each less than a cent from its share. With no fixed rents or rates, the farm's rent falls in proportion to its area. It's nothing if no land is left.
+- **Yearly rent.** With no fixed rents or rates, the farm's rent falls in proportion to its area. Otherwise each fixed rent falls in proportion to its own field's surrendered area, and the shared rent falls by the part that the surrendered land carries. Each fall is to the nearest cent. The fall in the shared rent and what's left of it are divided so that each field is less than a cent from its exact share. If no land is left, no rent is.
 - **Each field's rent.** The fields' rents add up exactly to the farm's, before and after. A field that's kept whole loses none of its rent, and one that's wholly surrendered keeps none. A fixed rent that's kept whole stays exactly as agreed.
-- **Fixed rents and rates** change no standing crop's value, treatment's value or deduction. `rent_rates` is there just if a field has a rate, and has the right total and shared rent.
-- **Prepaid rent.** What's unused goes by the days that are left. The surrendered land's share of it is refunded, to the nearest cent, and the rest is carried forward. That share is by the fall in rent if any field has a fixed rent or a rate, and otherwise by area. The fields' refunds add up exactly to that refund, each is less than a cent from its share on the same basis, and together they're never more than was prepaid.
+- **Fixed rents and rates** change no standing crop's value, treatment's value or deduction. If any field has a rate, `rent_rates` gives the rates' total and the shared rent. Otherwise it's absent.
+- **Prepaid rent.** What's unused goes by the days that are left. The surrendered land's share of it is refunded, to the nearest cent, and the rest is carried forward. That share is by the fall in rent if any field has a fixed rent or a rate, and otherwise by area. The fields' refunds add up exactly to the farm's, and each is less than a cent from its exact share. Together they're never more than the prepayments that are listed, though one that's listed twice counts twice.
 - **Kept fields.** A field that's kept whole has no credits and no deductions.
 - **Totals.** Each field's totals are the sums of its items, and the farm's are the sums of the fields'.
 
 The proofs start at a `Tenancy` and stop at a `Settlement`. They rely on the standard library for dates and decimals, and assume that memory doesn't run out and that `names.key` always returns. These are only tested:
-- Which spellings count as the same name. The proofs about crops, repeated names and repeated harvests take `names.key` on trust.
-- That only an amount or an area beyond 64 bits is refused as too large. The proofs alone would allow any tenancy to be.
+- Which spellings count as the same name, as `names.key` decides. The proofs about promises, agreed crops, repeated names and repeated harvests take that on trust. So if two spellings of a crop fail to match, a deduction can still be wrong.
+- That only an amount or an area beyond 64 bits is refused as too large. The proofs alone would let any tenancy be refused that way.
 - Which fields get the spare cents of a refund or of the shared rent.
 - Which problem a refusal names, and its words.
 - That another project can add the library, and run the example above.
-- The command: reading JSON, printing the statement or JSON, and the exit codes. On generated farms, the statement's lines are added up, and settlements are compared with a slow model.
+- The statement, whether from `statement_text` or the command, and the rest of the command: reading and printing JSON, and the exit codes. On generated farms, the statement's lines are added up, and settlements are compared with a slow model.
 
 Single values, such as a negative cost or a table that rises, are checked at run time: JSON that has one is refused, and code that builds one panics. An estate of 20,000 fields settles in about a second.
