@@ -161,6 +161,37 @@ test "a value that breaks its own rule is refused" with scenarios {
   })
 }
 
+const too_many_places = "must have at most 2 digits after the point"
+
+test "money that's written like 24.000 is refused, with where it is" with scenarios {
+  with_tool(() => {
+    for cost in ["24.000", `"24.000"`, "24000.000", `"24\u002e000"`] {
+      expect_refused("24000", cost, "\"fields[0].treatments[2].cost\": {too_many_places}")
+    }
+
+    expect_refused(`rent": 10000`, `rent": 10.000`, "\"yearly_rent\": {too_many_places}")
+    expect_refused("10000}", "10.000}", "\"prepaid_rent[0].amount\": {too_many_places}")
+  })
+}
+
+test "an exponent, an area, a yield or a percentage may have spare zeros" with scenarios {
+  (from, to) = each(
+    ("24000", "24000.00"),
+    ("24000", `"24000.00"`),
+    ("24000", "2.4000e4"),
+    ("24000", "24.000E3"),
+    ("8.2", "8.200"),
+    (`"hectares": 12`, `"hectares": 12.000000`),
+    ("[100, 80,", "[100.000, 80.000,"),
+  )
+
+  expect hill_farm.count(from) == 1
+  with_tool(() => {
+    expect run_command("", input: hill_farm.replace(from, to))
+      == CommandResult { stdout: hill_farm_statement }
+  })
+}
+
 test "an unknown used_up_by is refused, with the choices" with scenarios {
   with_tool(() => {
     choices = "harvest, harvest_or_standing_crop, year or harvest_or_year"
