@@ -174,6 +174,51 @@ test "money that's written like 24.000 is refused, with where it is" with scenar
   })
 }
 
+// Returns the name and the number on a line of JSON, if that's a sum of money. The library writes
+// no other named number with two places, so this finds any sum that a Tenancy may come to have.
+fn sum_on(line: Str) -> (Str, Str)? {
+  (name, rest) = line.cut_last(' ')
+  number = (try rest).trim_suffix(",")
+  (_, cents) = number.cut('.')
+  if name.ends_with(":") and number.to_float() is not none and cents?.size == 2 {
+    (name, number)
+  } else {
+    none
+  }
+}
+
+test "any sum in any tenancy is refused for a spare zero, just as for a fraction of a cent" (
+  lease: Tenancy,
+  pick: u16,
+  more_zeros: u8,
+  is_quoted: Bool,
+) with scenarios {
+  lines = json.pretty(json.encode(lease)).lines().map(line => Text(line))
+
+  // One line is tried for each name that a sum has.
+  var lines_by_name = Map<Text, List<Int>>()
+  for i, line in lines {
+    if sum_on(line) is some((name, _)) { lines_by_name.get_or_insert(name, []).push(i) }
+  }
+
+  expect not lines_by_name.is_empty()
+  quote = if is_quoted { `"` } else { "" }
+  zeros = "0".repeat(1 + more_zeros % 4)
+  with_tool(() => {
+    for _, found in lines_by_name {
+      at = found[pick % found.size]
+      (_, sum) = sum_on(lines[at]) else panic("it was found there")
+      var typed = copy lines
+      typed[at] = lines[at].replace(sum, "0.001")
+      refused = run_command("", input: typed.join("\n"))
+      expect refused.exit_code == 1 and refused.stderr.contains(too_many_places)
+
+      typed[at] = lines[at].replace(sum, "{quote}{sum}{zeros}{quote}")
+      expect run_command("", input: typed.join("\n")) == refused
+    }
+  })
+}
+
 test "an exponent, an area, a yield or a percentage may have spare zeros" with scenarios {
   (from, to) = each(
     ("24000", "24000.00"),
