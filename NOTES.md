@@ -17,6 +17,7 @@
 10. A fixed rent that's kept whole stays exactly as agreed, whatever other land goes.
 11. Fixed rents and rates change no crop, treatment or deduction. With neither, the fall in the farm's rent and every refund go by area.
 12. On a field with no harvest since a treatment, a `harvest_or_year` table gives it exactly what `year` would.
+13. The command never settles a sum of money that's written like `24.000`.
 
 ## Other rules
 - A field's crops and treatments cover it evenly. If they don't, as with drains under only the part that's kept, the agent lists it as two fields.
@@ -41,7 +42,7 @@
 - Crop names match whatever their case, the spaces around their words, and any characters that can't be seen. A treatment's `kind` and a promise's `fields` have to be spelled exactly.
 - Deductions aren't capped at the compensation, so the tenant can end up owing money.
 - A field that's kept whole is in the JSON with its items at zero. The statement has one line for its area, and one for its rent.
-- Old tenancy files must still open. An old settlement's JSON needn't decode, since nobody reads one back.
+- Old tenancy files must still open, though they're refused for the reasons below as new ones are. An old settlement's JSON needn't decode, since nobody reads one back.
 - A tenancy is refused, with the first problem found, if:
   - it surrenders no land, or a field has no area or surrenders more than it has
   - two fields or two promises have names that match as crop names do
@@ -58,5 +59,5 @@
   - there's shared rent above 0 and no field to carry it, because all are fixed or every rate is 0. The amount is given
   - `yearly_rent` is 0 and any field gives either amount, even of 0
   - the agreed `crops`, a table's `percent_left` or a promise's `crops` or `fields` is an empty list, or a limit's `times` isn't less than its `in_years`
-  - its JSON has an unknown name, a negative amount or too many decimal places
+  - its JSON has an unknown name, a negative amount or too many decimal places. Zeros at the end count only in a sum of money that has no exponent
   - an amount or an area doesn't fit in 64 bits, counted in cents or square meters. The total of the rates is such an amount

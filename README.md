@@ -59,6 +59,8 @@ The names are the same in JSON and in the library. Money has up to two decimal p
 - **The shared rent** is what the fixed rents leave. The other fields carry it by hectares times `rent_per_hectare`, or by area if none has a rate. If one of them has a rate, they all need one. The rates needn't add up to the shared rent, so they still serve after a rent review. The statement and the JSON's `rent_rates` show their total beside it, so that a mistyped rate stands out.
 - **Prepaid rent** is unused for the days from `taken_back_on`. If any field has a fixed rent or a rate, even of 0, the refund goes by the fall in rent. Otherwise it goes by area.
 
+**A point is always a decimal point,** and never separates thousands. The command refuses a sum of money with more than two digits after it, even zeros, in quotes or not, so write `24000` and not `24.000`. A number with an exponent, such as `2.4000e4`, goes by its value. So do areas, tonnes and percentages: **an area of `1.200` is 1.2 ha,** with no warning. The library only sees values, so a program that decodes its own JSON gets 24.00 for `24.000`.
+
 **Every part of a field is taken to be worth the same,** so list a house and its paddock as two fields.
 
 **Without `crops`, a misspelled crop can silently change the payment.** Any name is then accepted, and "barly" or "winter barley" is taken to be a different crop from "barley". So a broken promise can go uncharged, or a kept one be charged.
@@ -93,6 +95,6 @@ The proofs start at a `Tenancy` and stop at a `Settlement`. They rely on the sta
 - Which fields get the spare cents of a refund or of the shared rent.
 - Which problem a refusal names, and its words.
 - That another project can add the library, and run the example above.
-- The statement, whether from `statement_text` or the command, and the rest of the command: reading and printing JSON, and the exit codes. On generated farms, the statement's lines are added up, and settlements are compared with a slow model.
+- The statement, whether from `statement_text` or the command, and the rest of the command: reading and printing JSON, refusing money that's written like `24.000`, and the exit codes. On generated farms, the statement's lines are added up, and settlements are compared with a slow model.
 
 Single values, such as a negative cost or a table that rises, are checked at run time: JSON that has one is refused, and code that builds one panics. An estate of 20,000 fields settles in about a second.
