@@ -1,6 +1,6 @@
 // Settles the example with one thing changed at a time. As it stands, the owner pays 32,446.81.
 import json
-import ./samples { harvest, refusal, yearly }
+import ./samples { grazed, harvest, refusal, yearly }
 import ./settlement { settle }
 import ./tenancy { Tenancy }
 import ./treatments { TreatmentItem }
@@ -111,6 +111,34 @@ test "a harvest that's listed twice is refused, with its field and date" {
 test "harvests of different crops on one day each count" {
   settled = settle(with_second_harvest("peas"))
   expect settled.fields[0].treatments[0].value == 720 and settled.totals.due_to_tenant == 32_086.81
+}
+
+// The land goes on 2026-08-15, and Long Acre's standing wheat is due on this day.
+fn at_harvest_time(due: Str) -> Tenancy {
+  example([("2026-08-15", due), ("2026-04-01", "2026-08-15")])
+}
+
+test "a crop that's harvested on the day it's due can't be standing too" {
+  var lease = at_harvest_time("2026-08-15")
+  lease.fields[0].harvests.push(harvest("Wheat", "2026-08-15"))
+  expect refusal(lease)
+    == `field "Long Acre": the standing crop "wheat" is also listed as harvested on 2026-08-15`
+
+  lease.fields[0].standing_crop = none
+  expect settle(lease).totals.due_to_tenant == 17_598.97
+}
+
+test "a crop is still standing after a harvest of another crop, or of another day" {
+  (crop, due) = each(("oats", "2026-08-15"), ("Wheat", "2026-08-16"))
+  var lease = at_harvest_time(due)
+  lease.fields[0].harvests.push(harvest(crop, "2026-08-15"))
+  expect settle(lease).totals.due_to_tenant == 30_402.97
+}
+
+test "a crop is still standing if it's grazed on the day it's due" {
+  var lease = at_harvest_time("2026-08-15")
+  lease.fields[0].unharvested_crops.push(grazed("Wheat", "2026-08-15"))
+  expect settle(lease).totals.due_to_tenant == 31_002.97
 }
 
 // Brook Meadow's drainage has a consent of this day.
