@@ -8,6 +8,7 @@ import ./amounts { Balance, Money, Portion, TooLarge }
 import ./crops { CropItem, Harvest }
 import ./field_rents { RentRates, YearlyRent }
 import ./land { Division }
+import ./names
 import ./rent { PrepaidRent }
 import ./rotation { Breach, Cropping, Promise }
 import ./tenancy { Field, Problem, Tenancy }
@@ -719,6 +720,21 @@ proof fn same_field_has_same_breaches(
   prove every a in one.promises {
     every b in one.promises {
       if a.name == b.name { a.deduction_per_hectare == b.deduction_per_hectare }
+    }
+  }
+}
+
+// The owner never pays for a standing crop that the field lists as harvested on the day it's due.
+pub proof fn no_harvested_crop_is_paid_for(lease: Tenancy, i: Int) {
+  require 0 <= i < lease.fields.size
+
+  claim if settle(lease) returns settled
+      and settled.fields[i].standing_crop is some(paid_for)
+      and lease.fields[i].standing_crop is some(standing) {
+    every harvest in lease.fields[i].harvests {
+      if harvest.date == standing.harvest_due {
+        names.key(harvest.crop) != names.key(paid_for.crop)
+      }
     }
   }
 }
