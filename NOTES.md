@@ -18,6 +18,7 @@
 11. Fixed rents and rates change no crop, treatment or deduction. With neither, the fall in the farm's rent and every refund go by area.
 12. On a field with no harvest since a treatment, a `harvest_or_year` table gives it exactly what `year` would.
 13. The command never settles a sum of money that's written like `24.000`.
+14. No crop is paid for as standing if its field lists it as harvested on the day that it's due.
 
 ## Other rules
 - A field's crops and treatments cover it evenly. If they don't, as with drains under only the part that's kept, the agent lists it as two fields.
@@ -50,6 +51,7 @@
   - `taken_back_on`, a prepaid day or a promise's year is outside the lease
   - a harvest, an unharvested crop or a treatment is after `taken_back_on`, or a standing crop is due before it
   - a field has two harvests with the same date and matching crop names
+  - a field, even a kept one, has a harvest on its standing crop's `harvest_due` with a matching crop name. The field, the standing crop and the date are named
   - a consent is dated after `last_day`, whether or not it's needed
   - a treatment has no table, or a promise names a field that isn't there
   - it has agreed `crops`, and a crop in a promise or in any field, even a kept one, matches none of them. An agreed crop may be repeated or unused

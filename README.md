@@ -51,7 +51,7 @@ The names are the same in JSON and in the library. Money has up to two decimal p
 
 - **A treatment** earns a percentage of what was spent on the surrendered land. `"percent_left": [100, 50, 25]` gives 100% at first, 50% after one harvest or whole year, 25% after two, and then nothing. A table that rises is refused.
 - **Choose `harvest_or_year`** for something that wears off whether or not a crop is taken, as lime does, so that one table serves both arable and pasture. It counts the harvests since the treatment or its whole years, whichever are more. So a pasture goes by years, and a field that's harvested every year goes by harvests, except between the treatment's anniversary and a harvest that has yet to catch up with it. A standing or unharvested crop isn't counted. The item's `used_up_by`, a `CountedStep` in the library, is then `harvest` or `year`, and the statement reads "after 3 harvests" or "after 3 years" to match.
-- **A standing crop** earns its yield times its price, less the costs to come, on the surrendered land.
+- **A standing crop** earns its yield times its price, less the costs to come, on the surrendered land. The tenancy is refused if any field, even a kept one, lists a harvest of its standing crop on that crop's `harvest_due`. Only that day is checked, since grass can be cut again. So **a crop that was harvested on another day is still paid for** if it's left as standing, and so is one that's listed under another name or as unharvested.
 - **An unharvested crop**, such as grazed clover, keeps or breaks a promise as a harvest would, and uses up no treatment.
 - **A promise's rule** is `{"type": "at_most", "times": 2, "in_years": 3}`, which limits how often its crops are grown, or `{"type": "grow_in", "year": 2025}`, which asks for one of them in that year. Each year in which it's broken is charged on the surrendered land.
 - **The agreed `crops`** are the only names that a harvest, an unharvested crop, a standing crop or a promise may use, apart from case, spacing and unseen characters. Any other gets the tenancy refused.
@@ -71,7 +71,7 @@ The names are the same in JSON and in the library. Money has up to two decimal p
 
 ## What's proved, and what's tested
 
-`settle` is proved never to panic. It's proved to refuse every tenancy whose dates, areas, names, crops, rents or tables don't fit together, or that repeats a harvest, as NOTES.md lists. It refuses no other, except as too large.
+`settle` is proved never to panic. It's proved to refuse every tenancy whose dates, areas, names, crops, rents or tables don't fit together, or that lists a harvest twice or also as standing, as NOTES.md lists. It refuses no other, except as too large.
 
 These are proved of every settlement that it returns:
 - **Land.** Surrendered and retained areas add up exactly to the original area, in each field and over the farm.
@@ -79,7 +79,7 @@ These are proved of every settlement that it returns:
 - **More harvests never raise a treatment's value.** That includes harvesting the standing crop, on `taken_back_on` or any later day. Unharvested crops don't change the value at all.
 - **`harvest_or_year`.** A treatment earns the lesser of what `harvest` and `year` would give it, and shows the working of one of them. With no harvest since the treatment, its value and working are just those of `year`.
 - **Consent.** A treatment that needed consent earns nothing unless a consent is recorded.
-- **Standing crops.** A standing crop earns its sale less the costs to come, on the surrendered land, or nothing if those costs are larger.
+- **Standing crops.** A standing crop earns its sale less the costs to come, on the surrendered land, or nothing if those costs are larger. No crop is paid for as standing if its field lists it as harvested on the day that it's due.
 - **Promises.** Each year in which a promise was broken is charged once, at its rate on the surrendered land, and nothing else is. An unharvested crop counts as a harvest of its date, and the standing crop counts in the year that it's due. A year that ended before the lease began is never charged. A year that isn't over can be charged only if the field has a crop of that year.
 - **Agreed crops.** A tenancy that's settled with a list of them has just the same settlement without it.
 - **Yearly rent.** With no fixed rents or rates, the farm's rent falls in proportion to its area. Otherwise each fixed rent falls in proportion to its own field's surrendered area, and the shared rent falls by the part that the surrendered land carries. Each fall is to the nearest cent. The fall in the shared rent and what's left of it are divided so that each field is less than a cent from its exact share. If no land is left, no rent is.
@@ -90,7 +90,7 @@ These are proved of every settlement that it returns:
 - **Totals.** Each field's totals are the sums of its items, and the farm's are the sums of the fields'.
 
 The proofs start at a `Tenancy` and stop at a `Settlement`. They rely on the standard library for dates and decimals, and assume that memory doesn't run out and that `names.key` always returns. These are only tested:
-- Which spellings count as the same name, as `names.key` decides. The proofs about promises, agreed crops, repeated names and repeated harvests take that on trust. So if two spellings of a crop fail to match, a deduction can still be wrong.
+- Which spellings count as the same name, as `names.key` decides. The proofs about promises, agreed crops, repeated names, repeated harvests and harvested standing crops take that on trust. So if two spellings of a crop fail to match, a deduction can still be wrong, or a harvested crop be paid for.
 - That only an amount or an area beyond 64 bits is refused as too large. The proofs alone would let any tenancy be refused that way.
 - Which fields get the spare cents of a refund or of the shared rent.
 - Which problem a refusal names, and its words.

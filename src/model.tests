@@ -180,20 +180,32 @@ fn split_cents(cents: Int, weights: [Int]) -> List<Int> {
   shares
 }
 
-// A field with no area is refused, as is a tenancy that surrenders nothing. See tenancy.tests. So
-// is a harvest that's listed twice, which has the next test.
-fn sound_plots(drawn: [Plot]) -> List<Plot> {
-  drawn
-    .filter(plot => plot.kept > 0 or plot.lost > 0)
-    .map(plot => Plot { ..plot, harvests: Set.of(plot.harvests).keys() })
+// Whether this harvest is of the standing crop, on the day that it's due.
+fn Plot.is_standing(self, harvest: (Crop, HalfYear)) -> Bool {
+  @standing is some(sown)
+    and harvest.0 == sown.crop
+    and harvest.1 == last_half_year + sown.half_years_to_go
 }
 
-test "a field is refused just if it lists a harvest twice, anywhere in its history" (
+// A field with no area is refused, as is a tenancy that surrenders nothing. See tenancy.tests. So
+// is a harvest that's listed twice, or also as standing, which has the next test.
+fn sound_plots(drawn: [Plot]) -> List<Plot> {
+  drawn.filter(plot => plot.kept > 0 or plot.lost > 0).map(plot => Plot {
+    ..plot,
+    harvests: Set.of(plot.harvests.filter(entry => not plot.is_standing(entry))).keys(),
+  })
+}
+
+test "a field is refused just if it lists a harvest twice, or also as its standing crop" (
   terms: Terms,
   drawn: Plot,
 ) {
+  // Few drawn plots have a harvest on the day that the land goes.
+  last_cuts: List<(Crop, HalfYear)> =
+    each([], Crop.all.map(crop => (crop, HalfYear(last_half_year))))
+
   // The field is kept, and every other harvest is typed in capitals.
-  plot = Plot { ..drawn, kept: 1, lost: 0 }
+  plot = Plot { ..drawn, kept: 1, lost: 0, harvests: drawn.harvests + last_cuts }
   var lease = lease_for(terms, [plot])
   lease.fields.push(top_field())
   for i, edit harvest in lease.fields[0].harvests {
@@ -202,6 +214,8 @@ test "a field is refused just if it lists a harvest twice, anywhere in its histo
 
   if plot.harvests.any(entry => plot.harvests.count(other => other == entry) > 1) {
     expect settle(lease) fails :in_field("Field 0", _)
+  } else if plot.harvests.any(entry => plot.is_standing(entry)) {
+    expect settle(lease) fails :in_field("Field 0", :crop_already_harvested(_, _))
   } else {
     _ = settle(lease)
   }

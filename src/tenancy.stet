@@ -53,6 +53,7 @@ pub type FieldProblem =
   | repeated_harvest(Date)
   | late_unharvested_crop(Date)
   | crop_overdue(Date)
+  | crop_already_harvested(crop: Text, date: Date)
   | late_treatment(Date)
   | no_table(kind: Text)
   | late_consent(Date)
@@ -94,6 +95,8 @@ FieldProblem is Shown {
       :repeated_harvest(date) => "the harvest of {date} is listed twice"
       :late_unharvested_crop(date) => "the unharvested crop of {date} is after taken_back_on"
       :crop_overdue(date) => "the standing crop is due on {date}, which is before taken_back_on"
+      :crop_already_harvested(crop, date) =>
+        "the standing crop {json.quote(crop)} is also listed as harvested on {date}"
       :late_treatment(date) => "the treatment of {date} is after taken_back_on"
       :no_table(kind) => "there's no table for {json.quote(kind)}"
       :late_consent(date) => "the consent of {date} is after last_day"
@@ -158,7 +161,16 @@ spec fn Tenancy.allows_field(self, field: Field) -> Bool {
     and field.harvests.all_distinct(harvest => (harvest.date, names.key(harvest.crop)))
     and field.unharvested_crops.all(grown => grown.date <= @taken_back_on)
     and field.treatments.all(treatment => @allows_consent(treatment.consent))
-    and if field.standing_crop is some(crop) { @taken_back_on <= crop.harvest_due } else { true }
+    and @allows_standing_crop(field)
+}
+
+spec fn Tenancy.allows_standing_crop(self, field: Field) -> Bool {
+  standing = field.standing_crop else return true
+  @taken_back_on <= standing.harvest_due
+    and field.harvests.all(
+      harvest => (harvest.date, names.key(harvest.crop))
+        != (standing.harvest_due, names.key(standing.crop))
+    )
 }
 
 spec fn Tenancy.allows_consent(self, consent: Consent?) -> Bool {
@@ -368,8 +380,15 @@ fn Tenancy.problem_in(self, field: Field) -> FieldProblem? {
     return :late_unharvested_crop(grown.date)
   }
 
-  if field.standing_crop is some(crop) and crop.harvest_due < @taken_back_on {
-    return :crop_overdue(crop.harvest_due)
+  if field.standing_crop is some(standing) {
+    due = standing.harvest_due
+    if due < @taken_back_on { return :crop_overdue(due) }
+
+    // A harvest of another day may be an earlier cut, as of grass.
+    key = names.key(standing.crop)
+    if field.harvests.any(harvest => harvest.date == due and names.key(harvest.crop) == key) {
+      return :crop_already_harvested(standing.crop, due)
+    }
   }
 
   for treatment in field.treatments {

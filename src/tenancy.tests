@@ -62,6 +62,19 @@ test "a standing crop is due on or after the day that land is taken back" {
   expect lease_of([field]).validate() fails :in_field("Top", :crop_overdue(_))
 }
 
+test "a standing crop can't be listed as harvested when it's due, even if the field is kept" {
+  var field = each(top_field(), home_field())
+  field.standing_crop = StandingCrop { ..standing("rye grass"), harvest_due: day("2026-04-01") }
+  field.harvests = [harvest("rye grass", "2026-03-31"), harvest("peas", "2026-04-01")]
+  other = Field { ..top_field(), name: "Other", harvests: [harvest("rye grass", "2026-04-01")] }
+  lease_of([other, field]).validate()
+  field.harvests.insert(each(0..=2), harvest("Rye\u{a0}Grass ", "2026-04-01"))
+  expect lease_of([other, field]).validate() fails :in_field(
+    _,
+    :crop_already_harvested("rye grass", _),
+  )
+}
+
 test "a treatment has a table, and is on or before the day that land is taken back" {
   var field = top_field()
   field.treatments = [treatment("lime", "2026-04-01", 1)]
