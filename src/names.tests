@@ -9,6 +9,14 @@ test "any other letter does" {
   expect key(each("wheat 2", "winter wheat", "whea", "wh eat", "wheat.", "whéat")) != key("wheat")
 }
 
+test "the Greek letters stay apart, and so do accents on any other" {
+  letters = "αβγδεζηθικλμνξοπρστυφχψω".char_list().map(c => "{c}")
+  expect Set.of(letters.map(letter => key(letter))).size == 24
+
+  mark = each("\u{300}", "\u{301}", "\u{302}", "\u{308}")
+  for letter in ["a", "i", "е", "7", " "] { expect key("ά{letter}{mark}α") != key("ά{letter}α") }
+}
+
 // What pasted text can carry unseen: zero-width characters, a soft hyphen, direction marks, a
 // variation selector, a filler and control characters.
 const unseen = "\u{200b}\u{200d}\u{2060}\u{feff}\u{ad}\u{200e}\u{202c}\u{fe0f}\u{3164}\u{0}\u{7f}"

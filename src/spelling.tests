@@ -1,7 +1,8 @@
 // Settles a small farm whose names are typed in different ways.
+import unicode
 import ./amounts { Balance }
-import ./rotation { Promise, Season }
-import ./samples { harvest, lease_of, refusal, top_field }
+import ./rotation { Limit, Promise, Season }
+import ./samples { day, grazed, harvest, lease_of, refusal, standing, top_field }
 import ./settlement { settle }
 import ./tenancy { Field, Tenancy }
 
@@ -42,4 +43,75 @@ test "a Greek name matches its capitals" {
 test "an accent in another alphabet makes another crop" {
   (promised, harvested) = each(("blé", "BLE"), ("Şalgam", "salgam"), ("лён", "ЛЕН"))
   expect tenant_pays(small_farm(promised, harvested)) == 750
+}
+
+// The places in a tenancy that a crop's name is typed.
+type Place = agreed | promised | limited | harvested | grazed | standing
+
+// Only the limit is broken, in 2025 and 2026, if the crop is known for the same one in each place.
+fn monoculture(name: fn(Place) -> Text) -> Tenancy {
+  var lease = small_farm(name(:promised), name(:harvested))
+  lease.crops = [name(:agreed)]
+  lease.fields[0].unharvested_crops = [grazed(name(:grazed), "2025-08-01")]
+  lease.fields[0].standing_crop = standing(name(:standing))
+  lease.promises.push(Promise {
+    name: "Rest",
+    crops: [name(:limited)],
+    rule: :at_most(Limit { times: 1, in_years: 2 }),
+    deduction_per_hectare: 10,
+  })
+
+  lease
+}
+
+// How a drawn word is typed: its letters, where it's in capitals, and where its accents are typed
+// after their letters.
+data Typing { first: u8, rest: List<u8>, capitals: Set<Place>, split: Set<Place> }
+
+// `letters` has each small letter, and then what it becomes in a word that's all capitals.
+fn Typing.word(self, letters: Str, is_capitals: Bool) -> Text {
+  pairs = letters.words().map(pair => pair.char_list())
+  side = if is_capitals { 1 } else { 0 }
+  ([@first] + @rest).map(pick => "{pairs[pick % pairs.size][side]}").join("")
+}
+
+fn expect_capitals_change_nothing(letters: Str, typing: Typing) {
+  var lease = monoculture(place => {
+    word = typing.word(letters, typing.capitals.has(place))
+    if typing.split.has(place) { unicode.nfd(word) } else { word }
+  })
+
+  // The standing crop's 12,000, less two breaches of 100.
+  expect tenant_pays(lease) == -11_800
+  expect tenant_pays(Tenancy { ..lease, crops: none }) == -11_800
+
+  // Nor can capitals get a field, a promise or a harvest counted twice.
+  small = typing.word(letters, false)
+  capitals = typing.word(letters, true)
+  expect_same_field(small, capitals)
+
+  var twice = copy lease
+  twice.promises[0].name = small
+  twice.promises[1].name = capitals
+  expect settle(twice) fails :in_promise(_, :repeated_name)
+
+  twice = copy lease
+  twice.fields[0].harvests.push(harvest(capitals, "2024-08-01"))
+  expect settle(twice) fails :in_field(_, :repeated_harvest(_))
+
+  lease.taken_back_on = day("2026-08-15")
+  lease.fields[0].harvests.push(harvest(capitals, "2026-08-15"))
+  expect settle(lease) fails :in_field(_, :crop_already_harvested(_, _))
+}
+
+// Capitals drop an accent, and may gain a diaeresis in its place. The last line is the older
+// spelling, whose capitals drop its breathings too.
+const greek = """
+  αΑ βΒ γΓ δΔ εΕ ζΖ ηΗ θΘ ιΙ κΚ λΛ μΜ νΝ ξΞ οΟ πΠ ρΡ σΣ ςΣ τΤ υΥ φΦ χΧ ψΨ ωΩ
+  άΑ έΕ ήΗ ίΙ όΟ ύΥ ώΩ ιΪ υΫ ϊΪ ϋΫ ΐΪ ΰΫ
+  ὰΑ ῆΗ ῖΙ ῶΩ ῗΪ ἀΑ ἐΕ ὁΟ ὕΥ ἦΗ ῥΡ ᾷᾼ
+  """
+
+test "Greek capitals change no amount, wherever they're typed" (typing: Typing) {
+  expect_capitals_change_nothing(greek, typing)
 }
