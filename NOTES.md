@@ -19,6 +19,7 @@
 12. On a field with no harvest since a treatment, a `harvest_or_year` table gives it exactly what `year` would.
 13. The command never settles a sum of money that's written like `24.000`.
 14. No crop is paid for as standing if its field lists it as harvested on the day that it's due.
+15. Writing a crop's name in capitals, by the custom of Greek, never changes an amount.
 
 ## Other rules
 - A field's crops and treatments cover it evenly. If they don't, as with drains under only the part that's kept, the agent lists it as two fields.
@@ -41,6 +42,7 @@
 - A `grow_in` promise isn't broken if the land is taken back before its year is over.
 - A `grow_in` promise for the lease's first year is kept by any harvest of that year, even one from before the lease. With no such harvest it's broken and charged, however late in that year the lease began.
 - Crop names match whatever their case, the spaces around their words, and any characters that can't be seen. A treatment's `kind` and a promise's `fields` have to be spelled exactly.
+- Every combining mark on a Greek letter is ignored, since capitals drop the older breathings too. The exception is an iota under a letter, which counts as an iota after it, so "ᾳ" is "ΑΙ" and not "Α". An accent that stands by itself, as in "Α΄", still counts.
 - Deductions aren't capped at the compensation, so the tenant can end up owing money.
 - A field that's kept whole is in the JSON with its items at zero. The statement has one line for its area, and one for its rent.
 - Old tenancy files must still open, though they're refused for the reasons below as new ones are. An old settlement's JSON needn't decode, since nobody reads one back.

@@ -54,7 +54,7 @@ The names are the same in JSON and in the library. Money has up to two decimal p
 - **A standing crop** earns its yield times its price, less the costs to come, on the surrendered land. The tenancy is refused if any field, even a kept one, lists a harvest of its standing crop on that crop's `harvest_due`. Only that day is checked, since grass can be cut again. So **a crop that was harvested on another day is still paid for** if it's left as standing, and so is one that's listed under another name or as unharvested.
 - **An unharvested crop**, such as grazed clover, keeps or breaks a promise as a harvest would, and uses up no treatment.
 - **A promise's rule** is `{"type": "at_most", "times": 2, "in_years": 3}`, which limits how often its crops are grown, or `{"type": "grow_in", "year": 2025}`, which asks for one of them in that year. Each year in which it's broken is charged on the surrendered land.
-- **The agreed `crops`** are the only names that a harvest, an unharvested crop, a standing crop or a promise may use, apart from case, spacing and unseen characters. Any other gets the tenancy refused.
+- **The agreed `crops`** are the only names that a harvest, an unharvested crop, a standing crop or a promise may use, in any spelling that matches, as below. Any other gets the tenancy refused.
 - **A fixed rent** is a yearly sum for the whole field, as for a house or a yard. It comes out of `yearly_rent` first, and falls in proportion to its own field's surrendered area.
 - **The shared rent** is what the fixed rents leave. The other fields carry it by hectares times `rent_per_hectare`, or by area if none has a rate. If one of them has a rate, they all need one. The rates needn't add up to the shared rent, so they still serve after a rent review. The statement and the JSON's `rent_rates` show their total beside it, so that a mistyped rate stands out.
 - **Prepaid rent** is unused for the days from `taken_back_on`. If any field has a fixed rent or a rate, even of 0, the refund goes by the fall in rent. Otherwise it goes by area.
@@ -62,6 +62,9 @@ The names are the same in JSON and in the library. Money has up to two decimal p
 **A point is always a decimal point,** and never separates thousands. The command refuses a sum of money with more than two digits after it, even zeros, in quotes or not, so write `24000` and not `24.000`. A number with an exponent, such as `2.4000e4`, goes by its value. So do areas, tonnes and percentages: **an area of `1.200` is 1.2 ha,** with no warning. The library only sees values, so a program that decodes its own JSON gets 24.00 for `24.000`.
 
 **Every part of a field is taken to be worth the same,** so list a house and its paddock as two fields.
+
+**Names match whatever their case, spacing and unseen characters.** That goes for the crops in promises, in the agreed list and in a field, and for two fields or two promises with one name. A treatment's `kind` and a promise's `fields` are spelled exactly, and every name is printed as it was typed.
+- **Greek.** An accent or a diaeresis on a Greek letter doesn't tell two names apart, whether it's typed with the letter or as a combining mark after it. So "Σιτάρι" is "ΣΙΤΑΡΙ", and two Greek words that differ only by an accent are one name. Accents in other alphabets still count, so "blé" isn't "BLE".
 
 **Without `crops`, a misspelled crop can silently change the payment.** Any name is then accepted, and "barly" or "winter barley" is taken to be a different crop from "barley". So a broken promise can go uncharged, or a kept one be charged.
 

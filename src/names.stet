@@ -3,16 +3,38 @@ import unicode
 
 pub type Name = Text where it.chars.any(c => is_visible(c)), "can't be blank"
 
-// Two names are the same if they differ only in case, in the spaces around their words, or in
-// characters that can't be seen.
+// Two names are the same if they differ only in case, in the spaces around their words, in
+// characters that can't be seen, or in the accents on Greek letters.
 pub fn key(name: Str) -> Text {
   var seen = ""
   for c in name.chars {
     if is_visible(c) or c.is_space() { seen.push_char(c) }
   }
 
-  unicode.name_key(unicode.words(seen).join(" "))
+  words = unicode.words(seen).join(" ")
+  if words.is_ascii() { return words.lower_ascii() }
+
+  // In NFD, each accent comes after its letter, however it was typed.
+  with_plain_letters(unicode.fold_full(unicode.nfd(words)))
 }
+
+// Unicode's case folding doesn't know that Greek capitals drop their accents and breathings, and
+// may gain a diaeresis.
+fn with_plain_letters(folded: Str) -> Text {
+  var plain = "", base = ' '
+  for c in folded.chars {
+    if unicode.category(c) != :nonspacing_mark {
+      base = c
+      plain.push_char(c)
+    } else if not is_greek_letter(base) {
+      plain.push_char(c)
+    }
+  }
+
+  plain
+}
+
+fn is_greek_letter(c: Char) -> Bool { unicode.is_letter(c) and unicode.script(c) == :greek }
 
 fn is_visible(c: Char) -> Bool {
   not (c.is_space() or c.is_unsafe_to_print() or unicode.is_default_ignorable(c))

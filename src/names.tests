@@ -3,6 +3,7 @@
 test "case and outer spaces don't tell two names apart" {
   expect key(each("Long Acre", " long acre", "LONG ACRE\t", "\u{a0}Long Acre")) == key("long acre")
   expect key("ÉPEAUTRE") == key("épeautre")
+  expect key("WEISSKLEE") == key("Weißklee")
 }
 
 test "any other letter does" {
@@ -15,6 +16,11 @@ test "the Greek letters stay apart, and so do accents on any other" {
 
   mark = each("\u{300}", "\u{301}", "\u{302}", "\u{308}")
   for letter in ["a", "i", "е", "7", " "] { expect key("ά{letter}{mark}α") != key("ά{letter}α") }
+}
+
+test "an iota under a letter counts, and so does an accent that stands by itself" {
+  expect key("ᾳ") == key("ΑΙ") and key("ᾳ") != key("Α")
+  expect key("Α΄") != key("Α")
 }
 
 // What pasted text can carry unseen: zero-width characters, a soft hyphen, direction marks, a
