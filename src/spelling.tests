@@ -40,6 +40,13 @@ test "a Greek name matches its capitals" {
   expect_same_field("Κάμπος", "ΚΑΜΠΟΣ")
 }
 
+test "a Turkish name matches its capitals" {
+  expect_same_crop("Mısır", "MISIR")
+  expect_same_crop("İncir", "incir")
+  expect_same_field("Işık", "IŞIK")
+  expect_same_field("Kır", "Kir")
+}
+
 test "an accent in another alphabet makes another crop" {
   (promised, harvested) = each(("blé", "BLE"), ("Şalgam", "salgam"), ("лён", "ЛЕН"))
   expect tenant_pays(small_farm(promised, harvested)) == 750
