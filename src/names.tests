@@ -33,6 +33,29 @@ fn picked(from: Str, picks: [u8]) -> Text {
   picks.map(pick => "{chars[pick % chars.size]}").join("")
 }
 
+test "I, ı, İ and i are one letter, in any name and under any accent" (
+  before: Text,
+  picks: List<u8>,
+  after: Text,
+) {
+  marks = picked("\u{301}\u{302}\u{307}\u{323}\u{328}\u{200b}", picks)
+  letter = each("I", "ı", "İ", "I\u{307}")
+  expect key(before + letter + marks + after) == key(before + "i" + marks + after)
+}
+
+test "any other dot tells two names apart" {
+  (dotted, plain) = each(("żyto", "zyto"), ("iė", "ie"), ("ị", "i"))
+  expect key(dotted) != key(plain)
+}
+
+test "no letter in any alphabet is told from its capital" {
+  for code in 0..0x20000 {
+    c = Char.of(u32(code)) else continue
+    capital = unicode.upper("{c}")
+    if capital != "{c}" { expect key(capital) == key("{c}") }
+  }
+}
+
 test "only what can be seen tells two names apart" (picks: List<u8>, first_space: u8) {
   noise = picked(unseen, picks)
   gap = picked(spaces, [first_space]) + picked(spaces + unseen, picks)

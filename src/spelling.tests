@@ -122,3 +122,11 @@ const greek = """
 test "Greek capitals change no amount, wherever they're typed" (typing: Typing) {
   expect_capitals_change_nothing(greek, typing)
 }
+
+const turkish = """
+  aA bB cC çÇ dD eE fF gG ğĞ hH ıI iİ jJ kK lL mM nN oO öÖ pP rR sS şŞ tT uU üÜ vV yY zZ âÂ îÎ ûÛ
+  """
+
+test "Turkish capitals change no amount, wherever they're typed" (typing: Typing) {
+  expect_capitals_change_nothing(turkish, typing)
+}
