@@ -19,7 +19,7 @@
 12. On a field with no harvest since a treatment, a `harvest_or_year` table gives it exactly what `year` would.
 13. The command never settles a sum of money that's written like `24.000`.
 14. No crop is paid for as standing if its field lists it as harvested on the day that it's due.
-15. Writing a crop's name in capitals, by the custom of Greek, never changes an amount.
+15. Writing a crop's name in capitals, by the custom of Greek or Turkish, never changes an amount.
 
 ## Other rules
 - A field's crops and treatments cover it evenly. If they don't, as with drains under only the part that's kept, the agent lists it as two fields.

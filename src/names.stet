@@ -3,8 +3,10 @@ import unicode
 
 pub type Name = Text where it.chars.any(c => is_visible(c)), "can't be blank"
 
+const dot_above: Char = '\u{307}'
+
 // Two names are the same if they differ only in case, in the spaces around their words, in
-// characters that can't be seen, or in the accents on Greek letters.
+// characters that can't be seen, in the accents on Greek letters, or in the dot on an i.
 pub fn key(name: Str) -> Text {
   var seen = ""
   for c in name.chars {
@@ -19,14 +21,14 @@ pub fn key(name: Str) -> Text {
 }
 
 // Unicode's case folding doesn't know that Greek capitals drop their accents and breathings, and
-// may gain a diaeresis.
+// may gain a diaeresis. Nor does it know that Turkish pairs I with ı, and İ with i.
 fn with_plain_letters(folded: Str) -> Text {
   var plain = "", base = ' '
   for c in folded.chars {
     if unicode.category(c) != :nonspacing_mark {
-      base = c
-      plain.push_char(c)
-    } else if not is_greek_letter(base) {
+      base = if c == 'ı' { 'i' } else { c }
+      plain.push_char(base)
+    } else if not (is_greek_letter(base) or base == 'i' and c == dot_above) {
       plain.push_char(c)
     }
   }
