@@ -142,8 +142,9 @@ test "a crop is still standing if it's grazed on the day it's due" {
 }
 
 // Brook Meadow's drainage has a consent of this day.
-fn with_consent(date: Str) -> Tenancy {
-  example([("6400}", "6400, \"consent\": \{\"given_on\": \"{date}\", \"reference\": \"letter\"}}")])
+fn with_consent(date: Str, reference: Str = "letter") -> Tenancy {
+  consent = "\{\"given_on\": \"{date}\", \"reference\": \"{reference}\"}"
+  example([("6400}", "6400, \"consent\": {consent}}")])
 }
 
 test "a consent counts up to the lease's last day" {
@@ -155,6 +156,24 @@ test "a consent from after the lease is refused, with its field and date" {
   date = each("2030-10-01", "2062-06-01")
   expect refusal(with_consent(date))
     == "field \"Brook Meadow\": the consent of {date} is after last_day"
+}
+
+test "a consent whose reference is a blank Braille cell is refused, as a space is" {
+  expect with_consent("2024-09-01", each(" ", `\u2800`)) fails json.Error {
+    path: "fields[1].treatments[0].consent.reference",
+    ..,
+  }
+}
+
+test "any reference that can be seen counts as consent" {
+  settled = settle(with_consent("2024-09-01", each(`\u2800Letter`, "N/A")))
+  expect settled.totals.due_to_tenant == 34_966.81
+}
+
+test "a blank Braille cell doesn't make another crop" {
+  var lease = with_barley_as(`barley\u2800`)
+  if each(false, true) { lease.crops = none }
+  expect settle(lease).totals.due_to_tenant == 32_446.81
 }
 
 test "with no rents of their own, the fields carry the rent by area" {
