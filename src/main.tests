@@ -140,6 +140,18 @@ test "a consent has to be recorded in full, and a table can't be overridden" wit
   })
 }
 
+test "no name or reference can be only blanks" with scenarios {
+  (name, path) = each(
+    ("Owner's letter", "fields[0].treatments[2].consent.reference"),
+    ("Home Field", "fields[2].name"),
+    ("Clover in 2025", "promises[1].name"),
+    ("barley", "crops[1]"),
+  )
+
+  blank = each(" ", `\u2800`, "\u{2800} \u{200b}\u{2800}")
+  with_tool(() => expect_refused(name, blank, "\"{path}\": can't be blank"))
+}
+
 test "a value that breaks its own rule is refused" with scenarios {
   with_tool(() => {
     crop = "fields[0].standing_crop"

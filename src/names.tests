@@ -26,7 +26,7 @@ test "an iota under a letter counts, and so does an accent that stands by itself
 // What pasted text can carry unseen: zero-width characters, a soft hyphen, direction marks, a
 // variation selector, a filler and control characters.
 const unseen = "\u{200b}\u{200d}\u{2060}\u{feff}\u{ad}\u{200e}\u{202c}\u{fe0f}\u{3164}\u{0}\u{7f}"
-const spaces = " \t\n\u{a0}\u{2009}\u{202f}\u{3000}"
+const spaces = " \t\n\u{a0}\u{2009}\u{202f}\u{2800}\u{3000}"
 
 fn picked(from: Str, picks: [u8]) -> Text {
   chars = from.char_list()
@@ -67,4 +67,15 @@ test "a name has something that can be seen" (picks: List<u8>) {
   blank = picked(spaces + unseen, picks)
   expect Name.of(blank) is none
   expect Name.of(blank + each("a", "7", "#", "é", "田") + blank) is not none
+}
+
+test "every kind of space does just what a plain one does, anywhere in a name" (words: List<Text>) {
+  typed = words.join("{each(spaces.char_list())}")
+  plain = words.join(" ")
+  expect key(typed) == key(plain)
+  expect (Name.of(typed) is none) == (Name.of(plain) is none)
+}
+
+test "a Braille cell that has dots can be seen" {
+  expect Name.of(each("\u{2801}", "\u{28ff}")) is not none
 }
