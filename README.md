@@ -66,6 +66,9 @@ The names are the same in JSON and in the library. Money has up to two decimal p
 **Names match whatever their case, spacing and unseen characters.** That goes for the crops in promises, in the agreed list and in a field, and for two fields or two promises with one name. A treatment's `kind` and a promise's `fields` are spelled exactly, and every name is printed as it was typed.
 - **Greek.** An accent or a diaeresis on a Greek letter doesn't tell two names apart, whether it's typed with the letter or as a combining mark after it. So "Σιτάρι" is "ΣΙΤΑΡΙ", and two Greek words that differ only by an accent are one name. Accents in other alphabets still count, so "blé" isn't "BLE".
 - **Turkish.** I, ı, İ and i count as one letter, in any name. So "Mısır" is "MISIR", but "Kır" and "Kir" are one name too, and can't be two fields. Its other letters stay apart, so "Şalgam" isn't "salgam".
+- **Blanks.** U+2800, the blank Braille cell, counts as a space. A name or a consent's `reference` with nothing that can be seen is refused.
+
+**Any reference that can be seen counts as consent,** even "N/A" or "refused". If the owner gave none, leave `consent` out.
 
 **Without `crops`, a misspelled crop can silently change the payment.** Any name is then accepted, and "barly" or "winter barley" is taken to be a different crop from "barley". So a broken promise can go uncharged, or a kept one be charged.
 

@@ -3,6 +3,7 @@ import unicode
 
 pub type Name = Text where it.chars.any(c => is_visible(c)), "can't be blank"
 
+const blank_braille: Char = '\u{2800}'
 const dot_above: Char = '\u{307}'
 
 // Two names are the same if they differ only in case, in the spaces around their words, in
@@ -10,7 +11,7 @@ const dot_above: Char = '\u{307}'
 pub fn key(name: Str) -> Text {
   var seen = ""
   for c in name.chars {
-    if is_visible(c) or c.is_space() { seen.push_char(c) }
+    if is_visible(c) { seen.push_char(c) } else if is_gap(c) { seen.push(' ') }
   }
 
   words = unicode.words(seen).join(" ")
@@ -39,5 +40,8 @@ fn with_plain_letters(folded: Str) -> Text {
 fn is_greek_letter(c: Char) -> Bool { unicode.is_letter(c) and unicode.script(c) == :greek }
 
 fn is_visible(c: Char) -> Bool {
-  not (c.is_space() or c.is_unsafe_to_print() or unicode.is_default_ignorable(c))
+  not (is_gap(c) or c.is_unsafe_to_print() or unicode.is_default_ignorable(c))
 }
+
+// Unicode calls the blank Braille cell a symbol, but it shows as a space.
+fn is_gap(c: Char) -> Bool { c.is_space() or c == blank_braille }
