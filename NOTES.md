@@ -1,8 +1,7 @@
 # Notes
 
 ## Open questions about the spec
-- Under `harvest_or_year`, may a field that's harvested every year be counted in years? It is, while the treatment's anniversary has come and that year's harvest hasn't. Take lime of 2022-09-05, harvests each October from 2023 to 2025, and land that goes on 2026-09-10: that's 4 years, where `harvest` gives 3 harvests. The owner asked for harvests on such a field. But with no harvests it has to be 4 years, so 3 steps would mean that harvests had raised its value, against rule 2.
-- Under `harvest_or_year`, how is a field counted that's harvested in only some years? The owner didn't say. It goes by the larger count, which is the fewest steps that rule 2 allows. So two harvests in the first year and none in the next two are 3 years, and not 4 steps.
+None.
 
 ## Rules that must always hold
 1. No land appears or vanishes: the surrendered and retained areas add up exactly to the original area, in each field and over the farm.
@@ -33,6 +32,8 @@
 - Harvests of different crops on one day each count, as do repeated treatments and prepayments. A repeated unharvested crop is accepted, and changes nothing.
 - A year is used up on each anniversary of the treatment. That of 29 February is 1 March in other years.
 - A `harvest_or_year` table counts the harvests since a treatment or its whole years, whichever are more. A standing crop isn't a harvest there. The item's `used_up_by` says which was counted: a tie is `harvest`, unless both are 0.
+- The larger count stands on a field that's harvested every year, so it goes by years while the treatment's anniversary has come and that year's harvest hasn't. Lime of 2022-09-05, with harvests each October from 2023 to 2025 and land that goes on 2026-09-10, has had 4 years and not 3 harvests.
+- It stands too on a field that's harvested in only some years. Two harvests in the first year and none in the next two are 3 years, and not 4 steps.
 - A treatment from before the lease's first day is valued like any other, since the lease may be a renewal.
 - Consent counts if it's given after the work, even after `taken_back_on`.
 - A standing crop is valued at its sale less the costs to come, and not at what the tenant has spent on it. One that would cost more to finish than it would sell for is worth nothing.

@@ -1,5 +1,7 @@
 # Reviews
 
+The bugs below are fixed, and the owner has answered the questions. A standing crop that's also harvested on its due day is now refused, and so is money that's written like `24.000`. On all the others, the program's answers stand.
+
 ## 2027-01-09, of f9b557e
 
 One small bug, in how names match. Nothing wrong was found in the arithmetic.
