@@ -42,6 +42,18 @@ grep -q 'The owner pays the tenant  *14,000,000.00$' statement
 test "$(grep -c 'after 0 years' statement)" = 20000
 test "$(grep -c 'after [1-9] harvest' statement)" = 180000
 
+# The promise is in Greek, and every harvest is in its capitals.
+sed 's/\["wheat"]/["Σιτάρι"]/; s/"wheat"/"ΣΙΤΑΡΙ"/g' estate.json > greek.json
+"$PROGRAM" greek.json > statement
+grep -q 'The owner pays the tenant  *14,000,000.00$' statement
+
+# The very last of the costs is written with three places.
+sed '/"Field 20000"/s/400}]/4.000}]/' estate.json > thousands.json
+code=0
+"$PROGRAM" thousands.json > statement 2> refusal || code=$?
+test "$code" = 1
+grep -qF '"fields[19999].treatments[9].cost": must have at most 2 digits' refusal
+
 # The field has 200,000 crops, each of which is agreed, harvested and grazed on the same day.
 awk 'function list(format) {
   for (crop = 1; crop <= 200000; crop++) printf "%s" format, (crop > 1 ? "," : ""), crop
