@@ -249,6 +249,14 @@ test "an exponent, an area, a yield or a percentage may have spare zeros" with s
   })
 }
 
+test "a field's rent or standing crop may be null" with scenarios {
+  nulls = `"Home Field", "fixed_rent": null, "rent_per_hectare": null, "standing_crop": null`
+  with_tool(() => {
+    expect run_command("", input: hill_farm.replace(`"Home Field"`, nulls))
+      == CommandResult { stdout: hill_farm_statement }
+  })
+}
+
 test "an unknown used_up_by is refused, with the choices" with scenarios {
   with_tool(() => {
     choices = "harvest, harvest_or_standing_crop, year or harvest_or_year"
