@@ -1,7 +1,7 @@
 # Notes
 
 ## Open questions about the spec
-None.
+- Should other characters that some fonts draw as nothing, such as U+1D159, the null notehead, count as spaces too? The owner named only U+2800, so they count as seen, and one of them alone is a consent's reference, as "N/A" is.
 
 ## Rules that must always hold
 1. No land appears or vanishes: the surrendered and retained areas add up exactly to the original area, in each field and over the farm.
