@@ -1,38 +1,26 @@
 // Settles the example with one thing changed at a time. As it stands, the owner pays 32,446.81.
 import json
+import ./examples { hill_farm, no_agreed_crops }
 import ./samples { grazed, harvest, refusal, yearly }
 import ./settlement { settle }
 import ./tenancy { Tenancy }
 import ./treatments { TreatmentItem }
 
-const hill_farm: Str = embed "../examples/hill-farm.json"
-
-// Reads the example, with the first text of each pair replaced by the second.
-fn example(changes: [(Str, Str)]) -> Tenancy {
-  var written = Text(hill_farm)
-  for (from, to) in changes {
-    expect written.count(from) == 1
-    written = written.replace(from, to)
-  }
-
-  json.decode_strict<Tenancy>(written)
-}
-
 test "the standing crop doesn't use up phosphate that's spread on the day the land goes" {
-  settled = settle(example([("2025-09-20", "2026-04-01")]))
+  settled = settle(hill_farm([("2025-09-20", "2026-04-01")]))
   phosphate = settled.fields[0].treatments[1]
   expect phosphate.value == 960 and phosphate.steps == 0
   expect settled.totals.due_to_tenant == 32_926.81
 }
 
 test "the standing crop uses up phosphate that's spread the day before" {
-  settled = settle(example([("2025-09-20", "2026-03-31")]))
+  settled = settle(hill_farm([("2025-09-20", "2026-03-31")]))
   expect settled.fields[0].treatments[1].value == 480
   expect settled.totals.due_to_tenant == 32_446.81
 }
 
 test "phosphate earns no more if the standing crop is cut early, on the day the land goes" {
-  var lease = example([("2025-09-20", "2026-04-01")])
+  var lease = hill_farm([("2025-09-20", "2026-04-01")])
   left_standing = settle(lease).fields[0].treatments[1].value
   lease.fields[0].standing_crop = none
   lease.fields[0].harvests.push(harvest("wheat", "2026-04-01"))
@@ -45,7 +33,7 @@ test "phosphate earns no more if the standing crop is cut early, on the day the 
 // Brook Meadow is limed, and its clover is grazed on this day and never cut.
 fn with_grazed_clover(date: Str) -> Tenancy {
   lime = `{"kind": "lime", "applied_on": "2025-03-01", "cost": 1600}`
-  example([
+  hill_farm([
     (`"harvests": [{"crop": "clover"`, `"unharvested_crops": [{"crop": "clover"`),
     ("2025-06-10", date),
     ("6400}", "6400}, {lime}"),
@@ -64,16 +52,15 @@ test "clover can't be grazed after the land has gone" {
 }
 
 test "barley that's plowed in still breaks the limit on cereals, and uses up no lime" {
-  settled = settle(example([(`, {"crop": "barley"`, `], "unharvested_crops": [{"crop": "barley"`)]))
+  settled =
+    settle(hill_farm([(`, {"crop": "barley"`, `], "unharvested_crops": [{"crop": "barley"`)]))
   lime = settled.fields[0].treatments[0]
   expect lime.value == 1440 and lime.steps == 1
   expect settled.totals.deductions == 900 and settled.totals.due_to_tenant == 32_806.81
 }
 
-const agreed_crops = `"crops": ["wheat", "barley", "oats", "clover"],`
-
 fn with_barley_as(written: Str) -> Tenancy {
-  example([(`"crop": "barley"`, "\"crop\": \"{written}\"")])
+  hill_farm([(`"crop": "barley"`, "\"crop\": \"{written}\"")])
 }
 
 test "a crop that matches an agreed one is settled as it would be with no list" {
@@ -87,18 +74,18 @@ test "a crop that isn't agreed is refused, with its field" {
 }
 
 test "a promise's crop that isn't agreed is refused, with its promise" {
-  expect refusal(example([(`"oats", "clover"`, `"clover"`)]))
+  expect refusal(hill_farm([(`"oats", "clover"`, `"clover"`)]))
     == `promise "No third cereal in a row": "oats" isn't one of the agreed crops`
 }
 
 test "with no agreed crops, a misspelled one is taken as another crop" {
-  settled = settle(example([(agreed_crops, ""), (`"crop": "barley"`, `"crop": "barly"`)]))
+  settled = settle(hill_farm([no_agreed_crops, (`"crop": "barley"`, `"crop": "barly"`)]))
   expect settled.totals.due_to_tenant == 33_346.81
 }
 
 // Long Acre has one more harvest on the day of its barley. Any crop is allowed.
 fn with_second_harvest(crop: Str) -> Tenancy {
-  var lease = example([(agreed_crops, "")])
+  var lease = hill_farm([no_agreed_crops])
   lease.fields[0].harvests.push(harvest(crop, "2025-07-28"))
   lease
 }
@@ -115,7 +102,7 @@ test "harvests of different crops on one day each count" {
 
 // The land goes on 2026-08-15, and Long Acre's standing wheat is due on this day.
 fn at_harvest_time(due: Str) -> Tenancy {
-  example([("2026-08-15", due), ("2026-04-01", "2026-08-15")])
+  hill_farm([("2026-08-15", due), ("2026-04-01", "2026-08-15")])
 }
 
 test "a crop that's harvested on the day it's due can't be standing too" {
@@ -144,7 +131,7 @@ test "a crop is still standing if it's grazed on the day it's due" {
 // Brook Meadow's drainage has a consent of this day.
 fn with_consent(date: Str, reference: Str = "letter") -> Tenancy {
   consent = "\{\"given_on\": \"{date}\", \"reference\": \"{reference}\"}"
-  example([("6400}", "6400, \"consent\": {consent}}")])
+  hill_farm([("6400}", "6400, \"consent\": {consent}}")])
 }
 
 test "a consent counts up to the lease's last day" {
@@ -177,15 +164,15 @@ test "a blank Braille cell doesn't make another crop" {
 }
 
 test "with no rents of their own, the fields carry the rent by area" {
-  settled = settle(example([]))
+  settled = settle(hill_farm())
   expect settled.fields.map(field => field.yearly_rent)
     == [yearly(3000, 3000, 0), yearly(2000, 875, 1125), yearly(5000, 0, 5000)]
   expect settled.totals.due_to_tenant == 32_446.81
 }
 
 test "rates change the rent and the refunds, and no other item" {
-  by_area = settle(example([]))
-  settled = settle(example([
+  by_area = settle(hill_farm())
+  settled = settle(hill_farm([
     (`"hectares": 12,`, `"hectares": 12, "rent_per_hectare": 400,`),
     (`"hectares": 8,`, `"hectares": 8, "rent_per_hectare": 150,`),
     (`"hectares": 20`, `"hectares": 20, "rent_per_hectare": 200`),
@@ -202,17 +189,17 @@ test "rates change the rent and the refunds, and no other item" {
 
 test "one lime table serves the arable and a pasture" {
   either = (`"harvest",`, `"harvest_or_year",`)
-  settled = settle(example([either]))
+  settled = settle(hill_farm([either]))
   lime = settled.fields[0].treatments[0]
   expect lime is TreatmentItem { value: 1080, used_up_by: :harvest, steps: 2, .. }
   expect settled.totals.due_to_tenant == 32_446.81
-  expect settled == settle(example([]))
+  expect settled == settle(hill_farm())
 
   pasture = """
     \{"name": "Top Pasture", "hectares": 10, "surrendered": 10,
      "treatments": [\{"kind": "lime", "applied_on": "2022-09-05", "cost": 2000}]}
     """
-  fields = settle(example([either, (`"hectares": 20}`, "\"hectares\": 20}, {pasture}")])).fields
+  fields = settle(hill_farm([either, (`"hectares": 20}`, "\"hectares\": 20}, {pasture}")])).fields
   expect fields[0].treatments[0] == lime
   expect fields[3].treatments[0] is TreatmentItem { value: 800, used_up_by: :year, steps: 3, .. }
 }

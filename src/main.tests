@@ -1,24 +1,24 @@
 // These tests run the real main on a simulated machine.
 import server/scenarios { CommandResult, run_command, start_command }
+import ./examples { changed, hill_farm, hill_farm_json, hill_farm_statement, house_farm_json }
 
 const small = """
   \{"first_day": "2020-10-01", "last_day": "2030-09-30", "taken_back_on": "2026-04-01",
    "yearly_rent": 8000, "fields": [\{"name": "Top", "hectares": 10, "surrendered": 2.5}]}
   """
 
-const hill_farm: Str = embed "../examples/hill-farm.json"
-const hill_farm_statement: Str = embed "../examples/hill-farm.txt"
 const hill_farm_settled: Str = embed "../examples/hill-farm-settled.json"
-const house_farm: Str = embed "../examples/house-farm.json"
 const house_farm_statement: Str = embed "../examples/house-farm.txt"
 const house_farm_settled: Str = embed "../examples/house-farm-settled.json"
 
-fn with_tool(scene: fn()) {
+pub fn with_tool(scene: fn()) {
   scenarios.run(main, autostart: false, files: [("small.json", small)], scene)
 }
 
-fn refusal(message: Str) -> CommandResult {
-  CommandResult { exit_code: 1, stderr: "farm-lease: {message}\n" }
+// Expects the command to refuse this JSON in these words, and to print nothing else.
+pub fn expect_refused(tenancy_json: Str, message: Str) {
+  expect run_command("", input: tenancy_json)
+    == CommandResult { exit_code: 1, stderr: "farm-lease: {message}\n" }
 }
 
 test "a tenancy is read from a file or from standard input" with scenarios {
@@ -32,144 +32,181 @@ test "a tenancy is read from a file or from standard input" with scenarios {
 
 test "the example, which has every kind of item, gives its statement" with scenarios {
   with_tool(() => {
-    expect run_command("", input: hill_farm) == CommandResult { stdout: hill_farm_statement }
+    expect run_command("", input: hill_farm_json()) == CommandResult { stdout: hill_farm_statement }
   })
 }
 
 test "the example gives its JSON, which reads back as the library's settlement" with scenarios {
   with_tool(() => {
-    expect run_command("--json", input: hill_farm) == CommandResult { stdout: hill_farm_settled }
+    expect run_command("--json", input: hill_farm_json())
+      == CommandResult { stdout: hill_farm_settled }
   })
 
   expect json.decode_strict<farm_lease.Settlement>(hill_farm_settled)
-    == farm_lease.settle(json.decode_strict<Tenancy>(hill_farm))
+    == farm_lease.settle(hill_farm())
 }
 
 test "the example with a fixed rent and rates gives its statement and its JSON" with scenarios {
   with_tool(() => {
-    expect run_command("", input: house_farm) == CommandResult { stdout: house_farm_statement }
-    expect run_command("--json", input: house_farm) == CommandResult { stdout: house_farm_settled }
+    expect run_command("", input: house_farm_json())
+      == CommandResult { stdout: house_farm_statement }
+    expect run_command("--json", input: house_farm_json())
+      == CommandResult { stdout: house_farm_settled }
   })
 
   expect json.decode_strict<farm_lease.Settlement>(house_farm_settled)
-    == farm_lease.settle(json.decode_strict<Tenancy>(house_farm))
+    == farm_lease.settle(json.decode_strict<Tenancy>(house_farm_json()))
 }
 
 test "a field's rent can't be negative, or a fraction of a cent" with scenarios {
   with_tool(() => {
-    expect run_command("", input: house_farm.replace("9000", "-1"))
-      == refusal(`"fields[0].fixed_rent": can't be negative`)
-    expect run_command("", input: house_farm.replace("250", "-1"))
-      == refusal(`"fields[1].rent_per_hectare": can't be negative`)
-    expect run_command("", input: house_farm.replace("250", "250.001"))
-      == refusal(`"fields[1].rent_per_hectare": must have at most 2 digits after the point`)
+    expect_refused(house_farm_json([("9000", "-1")]), `"fields[0].fixed_rent": can't be negative`)
+    expect_refused(
+      house_farm_json([("250", "-1")]),
+      `"fields[1].rent_per_hectare": can't be negative`,
+    )
+    expect_refused(
+      house_farm_json([("250", "250.001")]),
+      `"fields[1].rent_per_hectare": must have at most 2 digits after the point`,
+    )
   })
 }
 
 test "a mistake in the tenancy is named, and nothing is settled" with scenarios {
   with_tool(() => {
-    expect run_command("", input: small.replace("2.5", "11"))
-      == refusal(`field "Top": more is surrendered than the field's area`)
-    expect run_command("", input: small.replace("2.5", "-1"))
-      == refusal(`"fields[0].surrendered": can't be negative`)
-    expect run_command("", input: small.replace("8000", "8000.001"))
-      == refusal(`"yearly_rent": must have at most 2 digits after the point`)
-    expect run_command("", input: small.replace("surrendered", "surendered"))
-      == refusal(`"fields[0]": line 2: surendered isn't allowed here. Did you mean surrendered?`)
+    expect_refused(
+      changed(small, [("2.5", "11")]),
+      `field "Top": more is surrendered than the field's area`,
+    )
+    expect_refused(changed(small, [("2.5", "-1")]), `"fields[0].surrendered": can't be negative`)
+    expect_refused(
+      changed(small, [("8000", "8000.001")]),
+      `"yearly_rent": must have at most 2 digits after the point`,
+    )
+    expect_refused(
+      changed(small, [("surrendered", "surendered")]),
+      `"fields[0]": line 2: surendered isn't allowed here. Did you mean surrendered?`,
+    )
   })
-}
-
-// Expects the example to be refused once `from` is replaced with `to`.
-fn expect_refused(from: Str, to: Str, message: Str) {
-  expect run_command("", input: hill_farm.replace(from, to)) == refusal(message)
 }
 
 test "each problem is put in the agent's words" with scenarios {
   with_tool(() => {
-    expect_refused("2026-04-01", "2031-04-01", "taken_back_on must be from first_day to last_day")
     expect_refused(
-      "2026-09-30",
-      "2031-09-30",
+      hill_farm_json([("2026-04-01", "2031-04-01")]),
+      "taken_back_on must be from first_day to last_day",
+    )
+    expect_refused(
+      hill_farm_json([("2026-09-30", "2031-09-30")]),
       "rent is prepaid for days that are outside the lease",
     )
-    expect_refused("Home Field", "long acre", `field "long acre": another field has the same name`)
-    expect_refused(`"hectares": 20`, `"hectares": 0`, `field "Home Field": it has no area`)
     expect_refused(
-      "2025-06-10",
-      "2026-06-10",
+      hill_farm_json([("Home Field", "long acre")]),
+      `field "long acre": another field has the same name`,
+    )
+    expect_refused(
+      hill_farm_json([(`"hectares": 20`, `"hectares": 0`)]),
+      `field "Home Field": it has no area`,
+    )
+    expect_refused(
+      hill_farm_json([("2025-06-10", "2026-06-10")]),
       `field "Brook Meadow": the harvest of 2026-06-10 is after taken_back_on`,
     )
     expect_refused(
-      "2026-08-15",
-      "2025-08-15",
+      hill_farm_json([("2026-08-15", "2025-08-15")]),
       `field "Long Acre": the standing crop is due on 2025-08-15, which is before taken_back_on`,
     )
     expect_refused(
-      "2024-10-02",
-      "2026-10-02",
+      hill_farm_json([("2024-10-02", "2026-10-02")]),
       `field "Brook Meadow": the treatment of 2026-10-02 is after taken_back_on`,
     )
-    expect_refused(`"lime":`, `"marl":`, `field "Long Acre": there's no table for "lime"`)
     expect_refused(
-      "No third cereal in a row",
-      "CLOVER IN 2025",
+      hill_farm_json([(`"lime":`, `"marl":`)]),
+      `field "Long Acre": there's no table for "lime"`,
+    )
+    expect_refused(
+      hill_farm_json([("No third cereal in a row", "CLOVER IN 2025")]),
       `promise "Clover in 2025": another promise has the same name`,
     )
     expect_refused(
-      `["Brook Meadow"]`,
-      `["Brook"]`,
+      hill_farm_json([(`["Brook Meadow"]`, `["Brook"]`)]),
       `promise "Clover in 2025": there's no field named "Brook"`,
     )
     expect_refused(
-      `"year": 2025`,
-      `"year": 2031`,
+      hill_farm_json([(`"year": 2025`, `"year": 2031`)]),
       `promise "Clover in 2025": its year is outside the lease`,
     )
-    expect_refused(": 75", ": 90000000000000000", "an amount or an area is too large to work with")
-    expect run_command("", input: small.replace("2.5", "0"))
-      == refusal("no land is surrendered, so there's nothing to settle")
+    expect_refused(
+      hill_farm_json([(": 75", ": 90000000000000000")]),
+      "an amount or an area is too large to work with",
+    )
+    expect_refused(
+      changed(small, [("2.5", "0")]),
+      "no land is surrendered, so there's nothing to settle",
+    )
   })
 }
 
 test "a consent has to be recorded in full, and a table can't be overridden" with scenarios {
   with_tool(() => {
     consent = "fields[0].treatments[2].consent"
-    expect_refused("Owner's letter", " ", "\"{consent}.reference\": can't be blank")
-    expect_refused(`"given_on": "2022-06-01", `, "", "\"{consent}.given_on\": is needed")
-    expect_refused(`"phosphate":`, `"drainage":`, `"tables.*, line 20": appears twice`)
+    expect_refused(
+      hill_farm_json([("Owner's letter", " ")]),
+      "\"{consent}.reference\": can't be blank",
+    )
+    expect_refused(
+      hill_farm_json([(`"given_on": "2022-06-01", `, "")]),
+      "\"{consent}.given_on\": is needed",
+    )
+    expect_refused(
+      hill_farm_json([(`"phosphate":`, `"drainage":`)]),
+      `"tables.*, line 20": appears twice`,
+    )
   })
 }
 
 test "no name or reference can be only blanks" with scenarios {
-  (name, path) = each(
-    ("Owner's letter", "fields[0].treatments[2].consent.reference"),
-    ("Home Field", "fields[2].name"),
-    ("Clover in 2025", "promises[1].name"),
-    ("barley", "crops[1]"),
+  (name, after, path) = each(
+    ("Owner's letter", "", "fields[0].treatments[2].consent.reference"),
+    ("Home Field", "", "fields[2].name"),
+    ("Clover in 2025", "", "promises[1].name"),
+    ("barley", `", "oats", "clover`, "crops[1]"),
   )
 
   blank = each(" ", `\u2800`, "\u{2800} \u{200b}\u{2800}")
-  with_tool(() => expect_refused(name, blank, "\"{path}\": can't be blank"))
+  with_tool(
+    () => expect_refused(
+      hill_farm_json([(name + after, blank + after)]),
+      "\"{path}\": can't be blank",
+    )
+  )
 }
 
 test "a value that breaks its own rule is refused" with scenarios {
   with_tool(() => {
     crop = "fields[0].standing_crop"
-    expect_refused("1800", "-1800", `"fields[0].treatments[0].cost": can't be negative`)
-    expect_refused("8.2", "-8.2", "\"{crop}.tonnes_per_hectare\": can't be negative")
     expect_refused(
-      "8.2",
-      "8.2001",
+      hill_farm_json([("1800", "-1800")]),
+      `"fields[0].treatments[0].cost": can't be negative`,
+    )
+    expect_refused(
+      hill_farm_json([("8.2", "-8.2")]),
+      "\"{crop}.tonnes_per_hectare\": can't be negative",
+    )
+    expect_refused(
+      hill_farm_json([("8.2", "8.2001")]),
       "\"{crop}.tonnes_per_hectare\": must have at most 3 digits after the point",
     )
     expect_refused(
-      "3.5",
-      "3.50001",
+      hill_farm_json([("3.5", "3.50001")]),
       `"fields[1].surrendered": must have at most 4 digits after the point`,
     )
-    expect_refused(`["clover"]`, "[]", `"promises[1].crops": can't be empty`)
-    expect_refused(`["wheat", "barley", "oats", "clover"]`, "[]", `"crops": can't be empty`)
-    expect_refused("Home Field", " ", `"fields[2].name": can't be blank`)
+    expect_refused(hill_farm_json([(`["clover"]`, "[]")]), `"promises[1].crops": can't be empty`)
+    expect_refused(
+      hill_farm_json([(`["wheat", "barley", "oats", "clover"]`, "[]")]),
+      `"crops": can't be empty`,
+    )
+    expect_refused(hill_farm_json([("Home Field", " ")]), `"fields[2].name": can't be blank`)
   })
 }
 
@@ -178,11 +215,20 @@ const too_many_places = "must have at most 2 digits after the point"
 test "money that's written like 24.000 is refused, with where it is" with scenarios {
   with_tool(() => {
     for cost in ["24.000", `"24.000"`, "24000.000", `"24\u002e000"`] {
-      expect_refused("24000", cost, "\"fields[0].treatments[2].cost\": {too_many_places}")
+      expect_refused(
+        hill_farm_json([("24000", cost)]),
+        "\"fields[0].treatments[2].cost\": {too_many_places}",
+      )
     }
 
-    expect_refused(`rent": 10000`, `rent": 10.000`, "\"yearly_rent\": {too_many_places}")
-    expect_refused("10000}", "10.000}", "\"prepaid_rent[0].amount\": {too_many_places}")
+    expect_refused(
+      hill_farm_json([(`rent": 10000`, `rent": 10.000`)]),
+      "\"yearly_rent\": {too_many_places}",
+    )
+    expect_refused(
+      hill_farm_json([("10000}", "10.000}")]),
+      "\"prepaid_rent[0].amount\": {too_many_places}",
+    )
   })
 }
 
@@ -242,9 +288,8 @@ test "an exponent, an area, a yield or a percentage may have spare zeros" with s
     ("[100, 80,", "[100.000, 80.000,"),
   )
 
-  expect hill_farm.count(from) == 1
   with_tool(() => {
-    expect run_command("", input: hill_farm.replace(from, to))
+    expect run_command("", input: hill_farm_json([(from, to)]))
       == CommandResult { stdout: hill_farm_statement }
   })
 }
@@ -252,7 +297,7 @@ test "an exponent, an area, a yield or a percentage may have spare zeros" with s
 test "a field's rent or standing crop may be null" with scenarios {
   nulls = `"Home Field", "fixed_rent": null, "rent_per_hectare": null, "standing_crop": null`
   with_tool(() => {
-    expect run_command("", input: hill_farm.replace(`"Home Field"`, nulls))
+    expect run_command("", input: hill_farm_json([(`"Home Field"`, nulls)]))
       == CommandResult { stdout: hill_farm_statement }
   })
 }
@@ -260,7 +305,10 @@ test "a field's rent or standing crop may be null" with scenarios {
 test "an unknown used_up_by is refused, with the choices" with scenarios {
   with_tool(() => {
     choices = "harvest, harvest_or_standing_crop, year or harvest_or_year"
-    expect_refused(`"year",`, `"month",`, "\"tables.*.used_up_by, line 17\": must be {choices}")
+    expect_refused(
+      hill_farm_json([(`"year",`, `"month",`)]),
+      "\"tables.*.used_up_by, line 17\": must be {choices}",
+    )
   })
 }
 
