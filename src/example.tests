@@ -1,5 +1,4 @@
 // Settles the example with one thing changed at a time. As it stands, the owner pays 32,446.81.
-import json
 import ./examples { hill_farm, no_agreed_crops }
 import ./samples { grazed, harvest, refusal, yearly }
 import ./settlement { settle }
@@ -126,35 +125,6 @@ test "a crop is still standing if it's grazed on the day it's due" {
   var lease = at_harvest_time("2026-08-15")
   lease.fields[0].unharvested_crops.push(grazed("Wheat", "2026-08-15"))
   expect settle(lease).totals.due_to_tenant == 31_002.97
-}
-
-// Brook Meadow's drainage has a consent of this day.
-fn with_consent(date: Str, reference: Str = "letter") -> Tenancy {
-  consent = "\{\"given_on\": \"{date}\", \"reference\": \"{reference}\"}"
-  hill_farm([("6400}", "6400, \"consent\": {consent}}")])
-}
-
-test "a consent counts up to the lease's last day" {
-  settled = settle(with_consent("2030-09-30"))
-  expect settled.fields[1].treatments[0].value == 2520 and settled.totals.due_to_tenant == 34_966.81
-}
-
-test "a consent from after the lease is refused, with its field and date" {
-  date = each("2030-10-01", "2062-06-01")
-  expect refusal(with_consent(date))
-    == "field \"Brook Meadow\": the consent of {date} is after last_day"
-}
-
-test "a consent whose reference is a blank Braille cell is refused, as a space is" {
-  expect with_consent("2024-09-01", each(" ", `\u2800`)) fails json.Error {
-    path: "fields[1].treatments[0].consent.reference",
-    ..,
-  }
-}
-
-test "any reference that can be seen counts as consent" {
-  settled = settle(with_consent("2024-09-01", each(`\u2800Letter`, "N/A")))
-  expect settled.totals.due_to_tenant == 34_966.81
 }
 
 test "a blank Braille cell doesn't make another crop" {

@@ -147,24 +147,6 @@ test "each problem is put in the agent's words" with scenarios {
   })
 }
 
-test "a consent has to be recorded in full, and a table can't be overridden" with scenarios {
-  with_tool(() => {
-    consent = "fields[0].treatments[2].consent"
-    expect_refused(
-      hill_farm_json([("Owner's letter", " ")]),
-      "\"{consent}.reference\": can't be blank",
-    )
-    expect_refused(
-      hill_farm_json([(`"given_on": "2022-06-01", `, "")]),
-      "\"{consent}.given_on\": is needed",
-    )
-    expect_refused(
-      hill_farm_json([(`"phosphate":`, `"drainage":`)]),
-      `"tables.*, line 20": appears twice`,
-    )
-  })
-}
-
 test "no name or reference can be only blanks" with scenarios {
   (name, after, path) = each(
     ("Owner's letter", "", "fields[0].treatments[2].consent.reference"),

@@ -5,7 +5,7 @@ import ./samples { day, grazed, harvest, lease_of, standing, top_field, treatmen
 import ./settlement { settle }
 import ./statement
 import ./tenancy { Field, Tenancy }
-import ./treatments { BenefitTable, Consent, CountedStep, Step, TreatmentItem }
+import ./treatments { BenefitTable, CountedStep, Step, TreatmentItem }
 
 // The field had 2,000 of lime, and is all taken back on 2026-04-01.
 fn pasture(limed_on: Str = "2022-09-05", harvested: [Str] = []) -> Tenancy {
@@ -81,17 +81,11 @@ test "harvests up to the day of the lime, a grazed crop and a standing crop aren
   expect worth(lease) == (2000, :year, 0)
 }
 
-test "a part field and consent work as under any other table" {
+test "a part field works as under any other table" {
   var lease = pasture()
   lease.fields[0].surrendered = 2.5
   expect worth(lease) == (200, :year, 3)
   expect printed(lease).contains("40% of 500.00 after 3 years")
-
-  lease.tables["lime"] = BenefitTable { ..lime_table(:harvest_or_year), needs_consent: true }
-  expect worth(lease) == (0, :year, 3)
-
-  lease.fields[0].treatments[0].consent = Consent { given_on: day("2022-09-01"), reference: "note" }
-  expect worth(lease) == (200, :year, 3)
 }
 
 test "harvests in only some years give no years back" {

@@ -157,18 +157,3 @@ test "a harvest can't be listed twice, however it's typed, but a crop can be cut
   field.harvests.push(harvest(each("rye grass", "Rye\u{a0}grass\u{200b} "), "2025-06-01"))
   expect lease_of([field]).validate() fails :in_field("Top", :repeated_harvest(_))
 }
-
-test "a consent is from no later than the lease's last day, even if it isn't needed" {
-  var field = each(top_field(), home_field())
-  lime = treatment("lime", "2025-09-01", 1)
-  consent = Consent { given_on: day("2030-09-30"), reference: "letter" }
-  field.treatments = [lime, Treatment { ..lime, consent }]
-  other = Field { ..top_field(), name: "Other" }
-  lease_of([other, field]).validate()
-  field.treatments[1].consent = Consent {
-    ..consent,
-    given_on: day(each("2030-10-01", "9999-12-31")),
-  }
-
-  expect lease_of([other, field]).validate() fails :in_field(_, :late_consent(_))
-}

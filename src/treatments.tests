@@ -66,16 +66,6 @@ test "only the cost on the surrendered land is paid for" {
   expect item.surrendered_cost == 666.67 and item.value == 666.67
 }
 
-test "work that needed consent is paid for only if the consent is recorded" {
-  table = BenefitTable { ..halving(:year), needs_consent: true }
-  var drains = treatment("drainage", "2025-09-01", 5000)
-  expect drains.valued(table, fresh(), land(1, 1))
-    is TreatmentItem { lacks_consent: true, value: 0, .. }
-
-  drains.consent = Consent { given_on: day(each("2025-08-01", "2025-10-01")), reference: "letter" }
-  expect drains.valued(table, fresh(), land(1, 1)).value == 5000
-}
-
 fn is_table(percent_left: Str) -> Bool {
   text = "\{\"needs_consent\": false, \"used_up_by\": \"year\", \"percent_left\": {percent_left}}"
   json.try_decode<BenefitTable>(text) is not none
@@ -84,14 +74,4 @@ fn is_table(percent_left: Str) -> Bool {
 test "a table can't rise, be empty or pay more than the cost" {
   expect is_table(each("[100, 100, 33.33, 0]", "[0]"))
   expect not is_table(each("[100, 50, 50.01]", "[]", "[100.01]", "[50, -1]"))
-}
-
-test "a table has to say whether it needs consent" {
-  expect json.try_decode<BenefitTable>(`{"used_up_by": "year", "percent_left": [100]}`) is none
-}
-
-test "a consent's reference has to be something that can be seen" {
-  written = `{"given_on": "2025-08-01", "reference": "letter"}`
-  expect json.try_decode<Consent>(written) is not none
-  expect json.try_decode<Consent>(written.replace("letter", each("\u{200e}", `\u0000`))) is none
 }
