@@ -1,4 +1,8 @@
-import ./samples { day, harvest, promise }
+// Which promises are broken, and in which years. See also unharvested_crops.tests.
+import ./crops { StandingCrop }
+import ./samples { day, harvest, lease_of, promise, standing, top_field }
+import ./settlement { settle }
+import ./tenancy { Field }
 
 // The years in which a promise is broken, under a lease from October 2020 whose land is taken back
 // in April 2026.
@@ -81,4 +85,39 @@ test "a character that can't be seen neither hides a breach nor makes one" {
   pasted = [harvest("wheat", "2024-08-01"), harvest("barley\u{200b}", "2025-08-01")]
   expect broken(at_most(1, 2), pasted) == [2025]
   expect broken(:grow_in(Season { year: 2025 }), pasted) == []
+}
+
+test "a standing crop can break a promise, which is charged on the surrendered land that it covers" {
+  harvests = [harvest("barley", "2025-07-20")]
+  top = Field { ..top_field(), surrendered: 4, harvests, standing_crop: standing("wheat") }
+  var lease = lease_of([top, Field { ..top, name: "Other" }])
+  no_second_cereal = promise(:at_most(Limit { times: 1, in_years: 2 }))
+  lease.promises = [Promise { ..no_second_cereal, fields: Set.of(["Top"]) }]
+  settled = settle(lease)
+  expect settled.fields[0].breaches == [Breach { promise: "Cereals", year: 2026, deduction: 320 }]
+  expect settled.fields[1].breaches == []
+}
+
+// The years in which a second cereal in a row is charged, if land is taken back in the autumn of
+// 2026 with next year's wheat already sown.
+fn autumn_breaches(barley_cut_on: Str) -> List<Int> {
+  wheat = StandingCrop { ..standing("wheat"), harvest_due: day("2027-08-15") }
+  harvests = [harvest("barley", barley_cut_on)]
+  var lease = lease_of([Field { ..top_field(), harvests, standing_crop: wheat }])
+  lease.taken_back_on = day("2026-11-01")
+  lease.promises = [promise(:at_most(Limit { times: 1, in_years: 2 }))]
+  settle(lease).fields[0].breaches.map(breach => breach.year)
+}
+
+test "a standing crop counts in the year that it's due, and not the year that the land goes" {
+  expect autumn_breaches(barley_cut_on: "2026-07-20") == [2027]
+  expect autumn_breaches(barley_cut_on: "2025-07-20") == []
+}
+
+test "a standing crop that's due after the lease's last year can still break a promise" {
+  wheat = StandingCrop { ..standing("wheat"), harvest_due: day("2027-08-15") }
+  var lease = lease_of([Field { ..top_field(), standing_crop: wheat }])
+  lease.last_day = day("2026-12-31")
+  lease.promises = [promise(:at_most(Limit { times: 0, in_years: 1 }))]
+  expect settle(lease).fields[0].breaches.map(breach => breach.year) == [2027]
 }

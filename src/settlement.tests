@@ -49,60 +49,6 @@ test "a spare cent goes to the field that lost most by rounding" {
   expect settle(lease).fields.map(field => field.rent_refund) == [28.57, 14.29, 57.14]
 }
 
-test "a standing crop that's due after the lease's last day is still paid for" {
-  var lease = lease_of([Field { ..top_field(), standing_crop: standing("wheat") }])
-  lease.last_day = day("2026-06-30")
-  expect settle(lease).totals.due_to_tenant == 12_000
-}
-
-test "only the surrendered part of a standing crop is paid for" {
-  field = Field { ..home_field(), surrendered: 5, standing_crop: standing("wheat") }
-  settled = settle(lease_of([field, top_field()]))
-  expect settled.fields.map(each_field => each_field.standing_crop?.value) == [6000, none]
-}
-
-test "a treatment is used up by its own field's harvests" {
-  lime = treatment("lime", "2024-09-01", 900)
-  top = Field { ..top_field(), treatments: [lime], harvests: [harvest("oats", "2025-08-01")] }
-  home = Field { ..home_field(), surrendered: 10, treatments: [lime] }
-  expect settle(lease_of([top, home])).fields.map(field => field.treatments[0].value) == [450, 300]
-}
-
-test "a standing crop can break a promise, which is charged on the surrendered land that it covers" {
-  harvests = [harvest("barley", "2025-07-20")]
-  top = Field { ..top_field(), surrendered: 4, harvests, standing_crop: standing("wheat") }
-  var lease = lease_of([top, Field { ..top, name: "Other" }])
-  no_second_cereal = promise(:at_most(Limit { times: 1, in_years: 2 }))
-  lease.promises = [Promise { ..no_second_cereal, fields: Set.of(["Top"]) }]
-  settled = settle(lease)
-  expect settled.fields[0].breaches == [Breach { promise: "Cereals", year: 2026, deduction: 320 }]
-  expect settled.fields[1].breaches == []
-}
-
-// The years in which a second cereal in a row is charged, if land is taken back in the autumn of
-// 2026 with next year's wheat already sown.
-fn autumn_breaches(barley_cut_on: Str) -> List<Int> {
-  wheat = StandingCrop { ..standing("wheat"), harvest_due: day("2027-08-15") }
-  harvests = [harvest("barley", barley_cut_on)]
-  var lease = lease_of([Field { ..top_field(), harvests, standing_crop: wheat }])
-  lease.taken_back_on = day("2026-11-01")
-  lease.promises = [promise(:at_most(Limit { times: 1, in_years: 2 }))]
-  settle(lease).fields[0].breaches.map(breach => breach.year)
-}
-
-test "a standing crop counts in the year that it's due, and not the year that the land goes" {
-  expect autumn_breaches(barley_cut_on: "2026-07-20") == [2027]
-  expect autumn_breaches(barley_cut_on: "2025-07-20") == []
-}
-
-test "a standing crop that's due after the lease's last year can still break a promise" {
-  wheat = StandingCrop { ..standing("wheat"), harvest_due: day("2027-08-15") }
-  var lease = lease_of([Field { ..top_field(), standing_crop: wheat }])
-  lease.last_day = day("2026-12-31")
-  lease.promises = [promise(:at_most(Limit { times: 0, in_years: 1 }))]
-  expect settle(lease).fields[0].breaches.map(breach => breach.year) == [2027]
-}
-
 test "the credits less the deductions are due to the tenant, and a kept field adds nothing" {
   top = Field {
     ..top_field(),
@@ -161,17 +107,6 @@ test "the largest crop and deduction that fit are settled" {
 
   lease.fields[0].surrendered = 1.0001
   expect settle(lease) fails TooLarge {}
-}
-
-test "a treatment gains nothing when the crop that's due on its day is harvested" {
-  standing_crop = StandingCrop { ..standing("kale"), harvest_due: day("2026-04-01") }
-  treated = Field { ..top_field(), treatments: [treatment("phosphate", "2026-04-01", 960)] }
-  var lease = lease_of([
-    Field { ..treated, name: "Standing", standing_crop },
-    Field { ..treated, name: "Cut", harvests: [harvest("kale", "2026-04-01")] },
-  ])
-  lease.tables["phosphate"] = samples.halving(:harvest_or_standing_crop)
-  expect settle(lease).fields.map(field => field.treatments[0].value) == [960, 960]
 }
 
 test "a treatment or a prepayment that's listed twice counts twice" {

@@ -1,7 +1,11 @@
+// Which tenancies are refused. A rule that has a file of tests has its refusals there.
+import ./examples { hill_farm, no_agreed_crops }
 import ./rotation { Season }
 import ./samples {
-  day, grazed, harvest, home_field, lease_of, paid, promise, standing, top_field, treatment,
+  day, grazed, harvest, home_field, lease_of, paid, promise, refusal, standing, top_field,
+  treatment,
 }
+import ./settlement { settle }
 
 test "land can be taken back on any day of the lease, and on no other" {
   lease = lease_of([top_field()])
@@ -144,6 +148,23 @@ test "a promise's crops have to be agreed, and an agreed crop may be repeated or
   lease.validate()
   lease.crops = ["wheat"]
   expect lease.validate() fails :in_promise("Cereals", :unknown_crop("barley"))
+}
+
+// Long Acre has one more harvest on the day of its barley. Any crop is allowed.
+fn with_second_harvest(crop: Str) -> Tenancy {
+  var lease = hill_farm([no_agreed_crops])
+  lease.fields[0].harvests.push(harvest(crop, "2025-07-28"))
+  lease
+}
+
+test "a harvest that's listed twice is refused, with its field and date" {
+  expect refusal(with_second_harvest(each("barley", "Barley")))
+    == `field "Long Acre": the harvest of 2025-07-28 is listed twice`
+}
+
+test "harvests of different crops on one day each count" {
+  settled = settle(with_second_harvest("peas"))
+  expect settled.fields[0].treatments[0].value == 720 and settled.totals.due_to_tenant == 32_086.81
 }
 
 test "a harvest can't be listed twice, however it's typed, but a crop can be cut again" {

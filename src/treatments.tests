@@ -1,4 +1,9 @@
-import ./samples { day, halving, harvest, treatment }
+// What a treatment earns. See also consent.tests and harvest_or_year.tests.
+import ./crops { StandingCrop }
+import ./examples { hill_farm }
+import ./samples { day, halving, harvest, home_field, lease_of, standing, top_field, treatment }
+import ./settlement { settle }
+import ./tenancy { Field }
 
 fn land(original: amounts.Hectares, surrendered: amounts.Hectares) -> Division {
   Division.of(original, surrendered) else panic("a test's areas are valid")
@@ -74,4 +79,46 @@ fn is_table(percent_left: Str) -> Bool {
 test "a table can't rise, be empty or pay more than the cost" {
   expect is_table(each("[100, 100, 33.33, 0]", "[0]"))
   expect not is_table(each("[100, 50, 50.01]", "[]", "[100.01]", "[50, -1]"))
+}
+
+test "a treatment is used up by its own field's harvests" {
+  lime = treatment("lime", "2024-09-01", 900)
+  top = Field { ..top_field(), treatments: [lime], harvests: [harvest("oats", "2025-08-01")] }
+  home = Field { ..home_field(), surrendered: 10, treatments: [lime] }
+  expect settle(lease_of([top, home])).fields.map(field => field.treatments[0].value) == [450, 300]
+}
+
+test "a treatment gains nothing when the crop that's due on its day is harvested" {
+  standing_crop = StandingCrop { ..standing("kale"), harvest_due: day("2026-04-01") }
+  treated = Field { ..top_field(), treatments: [treatment("phosphate", "2026-04-01", 960)] }
+  var lease = lease_of([
+    Field { ..treated, name: "Standing", standing_crop },
+    Field { ..treated, name: "Cut", harvests: [harvest("kale", "2026-04-01")] },
+  ])
+  lease.tables["phosphate"] = halving(:harvest_or_standing_crop)
+  expect settle(lease).fields.map(field => field.treatments[0].value) == [960, 960]
+}
+
+test "the standing crop doesn't use up phosphate that's spread on the day the land goes" {
+  settled = settle(hill_farm([("2025-09-20", "2026-04-01")]))
+  phosphate = settled.fields[0].treatments[1]
+  expect phosphate.value == 960 and phosphate.steps == 0
+  expect settled.totals.due_to_tenant == 32_926.81
+}
+
+test "the standing crop uses up phosphate that's spread the day before" {
+  settled = settle(hill_farm([("2025-09-20", "2026-03-31")]))
+  expect settled.fields[0].treatments[1].value == 480
+  expect settled.totals.due_to_tenant == 32_446.81
+}
+
+test "phosphate earns no more if the standing crop is cut early, on the day the land goes" {
+  var lease = hill_farm([("2025-09-20", "2026-04-01")])
+  left_standing = settle(lease).fields[0].treatments[1].value
+  lease.fields[0].standing_crop = none
+  lease.fields[0].harvests.push(harvest("wheat", "2026-04-01"))
+  settled = settle(lease)
+  expect settled.fields[0].treatments.map(item => item.value) == [720, 960, 16_800]
+  expect settled.totals.due_to_tenant == 19_522.81
+  expect settled.fields[0].treatments[1].value == left_standing
 }

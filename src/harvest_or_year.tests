@@ -1,6 +1,7 @@
-// Settles a limed pasture, whose table goes by `harvest_or_year`, with one thing changed at a time.
+// Tables that go by `harvest_or_year`, mostly on a limed pasture with one thing changed at a time.
 import json
 import ./amounts { Money }
+import ./examples { hill_farm }
 import ./samples { day, grazed, harvest, lease_of, standing, top_field, treatment }
 import ./settlement { settle }
 import ./statement
@@ -104,4 +105,22 @@ test "a field that's harvested every year goes by years from the anniversary unt
 
   lease.fields[0].harvests.push(harvest("wheat", "2026-09-10"))
   expect worth(lease) == (400, :harvest, 4)
+}
+
+test "one lime table serves the arable and a pasture" {
+  either = (`"harvest",`, `"harvest_or_year",`)
+  settled = settle(hill_farm([either]))
+  arable = settled.fields[0].treatments[0]
+  expect arable is TreatmentItem { value: 1080, used_up_by: :harvest, steps: 2, .. }
+  expect settled.totals.due_to_tenant == 32_446.81
+  expect settled == settle(hill_farm())
+
+  top_pasture = """
+    \{"name": "Top Pasture", "hectares": 10, "surrendered": 10,
+     "treatments": [\{"kind": "lime", "applied_on": "2022-09-05", "cost": 2000}]}
+    """
+  fields =
+    settle(hill_farm([either, (`"hectares": 20}`, "\"hectares\": 20}, {top_pasture}")])).fields
+  expect fields[0].treatments[0] == arable
+  expect fields[3].treatments[0] is TreatmentItem { value: 800, used_up_by: :year, steps: 3, .. }
 }
