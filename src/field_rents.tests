@@ -1,6 +1,20 @@
+import server/scenarios
 import ./amounts { Area, Balance, Hectares }
-import ./samples { lease_of, paid, refusal, yearly }
+import ./examples { hill_farm, house_farm_json }
+import ./main { expect_refused, with_tool }
+import ./samples { home_field, lease_of, paid, refusal, top_field, yearly }
 import ./settlement { settle }
+
+test "the rent falls with the area" {
+  settled = settle(lease_of([top_field(), Field { ..home_field(), surrendered: 3.3333 }]))
+  expect settled.fields.map(field => field.hectares.retained) == [0, 26.6667]
+  expect settled.hectares.surrendered == 13.3333 and settled.hectares.retained == 26.6667
+  expect settled.yearly_rent == YearlyRent { before: 8000, reduction: 2666.66, after: 5333.34 }
+}
+
+test "no rent is left when all the land goes" {
+  expect settle(lease_of([top_field()])).yearly_rent.after == 0
+}
 
 // A, B and C are a hectare each, and C is kept. Their rent of 100 is prepaid for three years.
 fn thirds() -> Tenancy {
@@ -180,4 +194,42 @@ test "the largest rates whose total fits are settled" {
 
   lease.fields[1].hectares = each(Hectares(0.2501), Hectares(Area.units(Int.max_value()) - 1))
   expect settle(lease) fails TooLarge {}
+}
+
+test "with no rents of their own, the fields carry the rent by area" {
+  settled = settle(hill_farm())
+  expect settled.fields.map(field => field.yearly_rent)
+    == [yearly(3000, 3000, 0), yearly(2000, 875, 1125), yearly(5000, 0, 5000)]
+  expect settled.totals.due_to_tenant == 32_446.81
+}
+
+test "rates change the rent and the refunds, and no other item" {
+  by_area = settle(hill_farm())
+  settled = settle(hill_farm([
+    (`"hectares": 12,`, `"hectares": 12, "rent_per_hectare": 400,`),
+    (`"hectares": 8,`, `"hectares": 8, "rent_per_hectare": 150,`),
+    (`"hectares": 20`, `"hectares": 20, "rent_per_hectare": 200`),
+  ]))
+  expect settled.yearly_rent == yearly(10_000, 5325, 4675)
+  expect settled.fields.map(field => field.rent_refund) == [2406.58, 263.22, 0]
+  expect settled.totals.due_to_tenant == 33_173.80
+  for i, field in settled.fields {
+    expect field.standing_crop == by_area.fields[i].standing_crop
+    expect field.treatments == by_area.fields[i].treatments
+    expect field.breaches == by_area.fields[i].breaches
+  }
+}
+
+test "a field's rent can't be negative, or a fraction of a cent" with scenarios {
+  with_tool(() => {
+    expect_refused(house_farm_json([("9000", "-1")]), `"fields[0].fixed_rent": can't be negative`)
+    expect_refused(
+      house_farm_json([("250", "-1")]),
+      `"fields[1].rent_per_hectare": can't be negative`,
+    )
+    expect_refused(
+      house_farm_json([("250", "250.001")]),
+      `"fields[1].rent_per_hectare": must have at most 2 digits after the point`,
+    )
+  })
 }

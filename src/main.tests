@@ -58,20 +58,6 @@ test "the example with a fixed rent and rates gives its statement and its JSON" 
     == farm_lease.settle(json.decode_strict<Tenancy>(house_farm_json()))
 }
 
-test "a field's rent can't be negative, or a fraction of a cent" with scenarios {
-  with_tool(() => {
-    expect_refused(house_farm_json([("9000", "-1")]), `"fields[0].fixed_rent": can't be negative`)
-    expect_refused(
-      house_farm_json([("250", "-1")]),
-      `"fields[1].rent_per_hectare": can't be negative`,
-    )
-    expect_refused(
-      house_farm_json([("250", "250.001")]),
-      `"fields[1].rent_per_hectare": must have at most 2 digits after the point`,
-    )
-  })
-}
-
 test "a mistake in the tenancy is named, and nothing is settled" with scenarios {
   with_tool(() => {
     expect_refused(
@@ -145,23 +131,6 @@ test "each problem is put in the agent's words" with scenarios {
       "no land is surrendered, so there's nothing to settle",
     )
   })
-}
-
-test "no name or reference can be only blanks" with scenarios {
-  (name, after, path) = each(
-    ("Owner's letter", "", "fields[0].treatments[2].consent.reference"),
-    ("Home Field", "", "fields[2].name"),
-    ("Clover in 2025", "", "promises[1].name"),
-    ("barley", `", "oats", "clover`, "crops[1]"),
-  )
-
-  blank = each(" ", `\u2800`, "\u{2800} \u{200b}\u{2800}")
-  with_tool(
-    () => expect_refused(
-      hill_farm_json([(name + after, blank + after)]),
-      "\"{path}\": can't be blank",
-    )
-  )
 }
 
 test "a value that breaks its own rule is refused" with scenarios {

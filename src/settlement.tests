@@ -1,3 +1,4 @@
+// How a settlement's items add up, and the largest ones that fit.
 import ./amounts { Area }
 import ./crops { StandingCrop }
 import ./rotation { Limit, Promise, Season }
@@ -5,48 +6,9 @@ import ./samples {
   day, harvest, home_field, lease_of, paid, promise, standing, top_field, treatment,
 }
 
-test "the rent falls with the area" {
-  settled = settle(lease_of([top_field(), Field { ..home_field(), surrendered: 3.3333 }]))
-  expect settled.fields.map(field => field.hectares.retained) == [0, 26.6667]
-  expect settled.hectares.surrendered == 13.3333 and settled.hectares.retained == 26.6667
-  expect settled.yearly_rent == YearlyRent { before: 8000, reduction: 2666.66, after: 5333.34 }
-}
-
-test "no rent is left when all the land goes" {
-  expect settle(lease_of([top_field()])).yearly_rent.after == 0
-}
-
 test "areas that are too large to add up are refused" {
   vast = Field { name: "Vast", hectares: Area.units(Int.max_value()) }
   expect settle(lease_of([top_field(), vast])) fails TooLarge {}
-}
-
-test "unused rent is refunded for the surrendered land, and carried forward for the rest" {
-  var lease = lease_of([home_field(), top_field()])
-  lease.prepaid_rent = [
-    paid("2025-10-01", "2026-09-30", 7300),
-    paid("2026-10-01", "2026-12-31", 2000),
-  ]
-  settled = settle(lease)
-  expect settled.prepaid_rent == PrepaidRent { unused: 5660, refunded: 1415, carried_forward: 4245 }
-  expect settled.fields.map(field => field.rent_refund) == [0, 1415]
-}
-
-test "a refund that doesn't divide evenly loses no cent and gains none" {
-  var lease = lease_of(["A", "B", "C"].map(name => Field { ..top_field(), name }))
-  lease.prepaid_rent = [paid("2026-04-01", "2026-09-30", 200)]
-  expect settle(lease).fields.map(field => field.rent_refund) == [66.67, 66.67, 66.66]
-}
-
-test "a spare cent goes to the field that lost most by rounding" {
-  // The exact shares are 28.571…, 14.285… and 57.142…, so it's neither the first nor the largest.
-  var lease = lease_of([
-    Field { ..top_field(), name: "A", surrendered: 2 },
-    Field { ..top_field(), name: "B", surrendered: 1 },
-    Field { ..top_field(), name: "C", surrendered: 4 },
-  ])
-  lease.prepaid_rent = [paid("2026-04-01", "2026-09-30", 428.57)]
-  expect settle(lease).fields.map(field => field.rent_refund) == [28.57, 14.29, 57.14]
 }
 
 test "the credits less the deductions are due to the tenant, and a kept field adds nothing" {

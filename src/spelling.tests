@@ -1,6 +1,9 @@
-// Settles a small farm whose names are typed in different ways.
+// Settles farms whose names are typed in different ways. names.tests has the matching by itself.
 import unicode
+import server/scenarios
 import ./amounts { Balance }
+import ./examples { hill_farm, hill_farm_json }
+import ./main { expect_refused, with_tool }
 import ./rotation { Limit, Promise, Season }
 import ./samples { day, grazed, harvest, lease_of, refusal, standing, top_field }
 import ./settlement { settle }
@@ -129,4 +132,27 @@ const turkish = """
 
 test "Turkish capitals change no amount, wherever they're typed" (typing: Typing) {
   expect_capitals_change_nothing(turkish, typing)
+}
+
+test "a blank Braille cell doesn't make another crop" {
+  var lease = hill_farm([(`"crop": "barley"`, `"crop": "barley\u2800"`)])
+  if each(false, true) { lease.crops = none }
+  expect settle(lease).totals.due_to_tenant == 32_446.81
+}
+
+test "no name or reference can be only blanks" with scenarios {
+  (name, after, path) = each(
+    ("Owner's letter", "", "fields[0].treatments[2].consent.reference"),
+    ("Home Field", "", "fields[2].name"),
+    ("Clover in 2025", "", "promises[1].name"),
+    ("barley", `", "oats", "clover`, "crops[1]"),
+  )
+
+  blank = each(" ", `\u2800`, "\u{2800} \u{200b}\u{2800}")
+  with_tool(
+    () => expect_refused(
+      hill_farm_json([(name + after, blank + after)]),
+      "\"{path}\": can't be blank",
+    )
+  )
 }

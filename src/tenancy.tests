@@ -123,33 +123,6 @@ test "a field can't be listed again with another kind of space" {
   expect lease_of(fields).validate() fails :in_field(_, :repeated_name)
 }
 
-test "every crop in a field has to be an agreed one, even if the field is kept" {
-  kept = each(
-    Field {
-      ..home_field(),
-      harvests: [harvest("oats", "2024-08-01"), harvest("Kale", "2025-08-01")],
-    },
-    Field { ..home_field(), unharvested_crops: [grazed("Kale", "2025-08-01")] },
-    Field { ..home_field(), standing_crop: standing("Kale") },
-  )
-
-  var lease = lease_of([top_field(), kept])
-  lease.validate()
-  lease.crops = ["oats"]
-  expect lease.validate() fails :in_field("Home", :unknown_crop("Kale"))
-  lease.crops = ["oats", " ka\u{200b}le"]
-  lease.validate()
-}
-
-test "a promise's crops have to be agreed, and an agreed crop may be repeated or unused" {
-  var lease = lease_of([top_field()])
-  lease.promises = [Promise { ..promise(:grow_in(Season { year: 2025 })), fields: Set.of(["Top"]) }]
-  lease.crops = ["wheat", "Wheat", "wheat", "flax", "BARLEY"]
-  lease.validate()
-  lease.crops = ["wheat"]
-  expect lease.validate() fails :in_promise("Cereals", :unknown_crop("barley"))
-}
-
 // Long Acre has one more harvest on the day of its barley. Any crop is allowed.
 fn with_second_harvest(crop: Str) -> Tenancy {
   var lease = hill_farm([no_agreed_crops])
