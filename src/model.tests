@@ -1,102 +1,12 @@
 // Compares whole settlements with a slow model, which counts days and years one by one and calls
-// nothing of the library's. Values come from small sets, so that dates and crops often coincide.
-import json
-import time { Date }
-import ./amounts { Area, Balance, Money }
-import ./crops { Harvest, StandingCrop, UnharvestedCrop }
+// nothing of the library's.
+import ./amounts { Balance, Money }
+import ./drawn_farms { Crop, HalfYear, Plot, Terms, Work, last_half_year, lease_for, sound_plots }
 import ./names { Name }
-import ./rotation { Limit, Rule, Season }
-import ./samples { day, halving, lease_of, paid, promise, standing, top_field }
+import ./samples { day, top_field }
 import ./settlement { settle }
-import ./statement
-import ./tenancy { Field, Tenancy }
-import ./treatments { BenefitTable, Consent, CountedStep, Step, Treatment }
-
-// A farm's history is seven years long, and the land goes at the end of it.
-const last_half_year = 14
-
-type Crop = wheat | barley | beans
-type HalfYear = Int where 0 <= it <= last_half_year
-type Small = Int where 0 <= it <= 3
-
-data Work { kind: Step, when: HalfYear, cents: u32, has_consent: Bool }
-
-data Sown { crop: Crop, tonnes: Small, half_years_to_go: Small }
-
-data Plot {
-  kept: u16,  // In square meters, as is `lost`.
-  lost: u16,
-  harvests: List<(Crop, HalfYear)>,
-  unharvested: List<(Crop, HalfYear)>,
-  standing: Sown?,
-  works: List<Work>,
-}
-
-data Terms {
-  delay: Small,  // The half years from 2019-04-01 to the start of the history.
-  rent: u32,
-  prepaid: u32,
-  times: Small,
-  spare_years: Small,
-  years_ago: Small,  // When a cereal was promised.
-  needs_consent: Bool,
-}
-
-fn Terms.date(self, when: Int) -> Date {
-  day("2019-04-01").plus_months(6 * (@delay + when)) else panic("it's near")
-}
-
-fn Terms.year(self, when: Int) -> Int { 2019 + (@delay + when) / 2 }
-
-// The lease began on 2020-10-01.
-fn Terms.is_in_lease(self, when: Int) -> Bool { @delay + when >= 3 }
-
-fn field_for(terms: Terms, plot: Plot, name: Str) -> Field {
-  consent = Consent { given_on: terms.date(0), reference: "letter" }
-  Field {
-    name,
-    hectares: Area.units(Int(plot.kept) + plot.lost),
-    surrendered: Area.units(plot.lost),
-    harvests: plot.harvests.map(((crop, when)) => Harvest {
-      crop: crop.name,
-      date: terms.date(when),
-    }),
-    unharvested_crops: plot.unharvested.map(((crop, when)) => UnharvestedCrop {
-      crop: crop.name,
-      date: terms.date(when),
-    }),
-    standing_crop: plot.standing.map(sown => StandingCrop {
-      ..standing(sown.crop.name),
-      harvest_due: terms.date(last_half_year + sown.half_years_to_go),
-      tonnes_per_hectare: crops.Weight(sown.tonnes),
-    }),
-    treatments: plot.works.map(work => Treatment {
-      kind: work.kind.name,
-      applied_on: terms.date(work.when),
-      cost: Balance.units(work.cents),
-      consent: if work.has_consent { consent } else { none },
-    }),
-  }
-}
-
-fn lease_for(terms: Terms, plots: [Plot]) -> Tenancy {
-  var lease = lease_of(List.filled_by(plots.size, i => field_for(terms, plots[i], "Field {i}")))
-  year = terms.year(last_half_year)
-  lease.taken_back_on = terms.date(last_half_year)
-  lease.yearly_rent = Balance.units(terms.rent)
-  lease.prepaid_rent = [paid("{year}-01-01", "{year}-12-31", Balance.units(terms.prepaid))]
-  for step in Step.all {
-    lease.tables[step.name] = BenefitTable { ..halving(step), needs_consent: terms.needs_consent }
-  }
-
-  limit = Limit { times: terms.times, in_years: terms.times + terms.spare_years + 1 }
-  lease.promises = [
-    promise(:at_most(limit)),
-    promise(:grow_in(Season { year: year - terms.years_ago })),
-  ]
-  lease.promises[1].name = "Season"
-  lease
-}
+import ./tenancy { Tenancy }
+import ./treatments { CountedStep }
 
 fn rounded(exact: Int, divisor: Int) -> Int {
   exact / divisor + if 2 * (exact % divisor) >= divisor { 1 } else { 0 }
@@ -178,22 +88,6 @@ fn split_cents(cents: Int, weights: [Int]) -> List<Int> {
   }
 
   shares
-}
-
-// Whether this harvest is of the standing crop, on the day that it's due.
-fn Plot.is_standing(self, harvest: (Crop, HalfYear)) -> Bool {
-  @standing is some(sown)
-    and harvest.0 == sown.crop
-    and harvest.1 == last_half_year + sown.half_years_to_go
-}
-
-// A field with no area is refused, as is a tenancy that surrenders nothing. See tenancy.tests. So
-// is a harvest that's listed twice, or also as standing, which has the next test.
-fn sound_plots(drawn: [Plot]) -> List<Plot> {
-  drawn.filter(plot => plot.kept > 0 or plot.lost > 0).map(plot => Plot {
-    ..plot,
-    harvests: Set.of(plot.harvests.filter(entry => not plot.is_standing(entry))).keys(),
-  })
 }
 
 test "a field is refused just if it lists a harvest twice, or also as its standing crop" (
@@ -367,48 +261,5 @@ test "agreed crops refuse a farm that names another, and change nothing otherwis
     expect settle(listed) fails :in_promise("Cereals", _)
   } else {
     expect settle(listed) == settle(unlisted)
-  }
-}
-
-// The amounts at the ends of a paragraph's lines, below its heading.
-fn printed_amounts(paragraph: Str) -> List<Balance> {
-  paragraph.lines()[1..].map(line => {
-    amount = line.words().last() else panic("no line is blank")
-    json.decode<Balance>(amount.replace(",", ""))
-  })
-}
-
-test "the statement's lines add up to each balance, and those to the payment" (
-  terms: Terms,
-  drawn: List<Plot>,
-) {
-  plots = sound_plots(drawn)
-  if plots.all(plot => plot.lost == 0) { return }
-
-  settled = settle(lease_for(terms, plots))
-  paragraphs = statement.text(settled).split_text("\n\n").list()
-  for i, plot in plots {
-    printed = printed_amounts(paragraphs[1 + i])
-    if plot.lost == 0 {
-      expect printed == []
-    } else {
-      expect printed.last() == settled.fields[i].totals.due_to_tenant
-      expect printed.last() == printed[..printed.size - 1].sum()
-    }
-  }
-
-  totals = settled.totals
-  summary = paragraphs[1 + plots.size]
-  expect printed_amounts(summary)
-    == [totals.credits, -totals.deductions, totals.due_to_tenant.abs()]
-  expect summary.contains("The tenant pays the owner") == (totals.due_to_tenant < 0)
-
-  rent_lines = paragraphs[2 + plots.size].lines().map(line => line.replace(",", ""))
-  for field in settled.fields {
-    rent = field.yearly_rent
-    expect rent_lines.any(
-      line => line.contains("{field.name} which was {rent.before} ")
-        and line.ends_with(" {rent.after}")
-    )
   }
 }

@@ -1,8 +1,11 @@
 #!/bin/sh
-# Settles an estate far larger than a real one: 20,000 fields, each with 25 harvests and 10
-# treatments. Then it settles one field with a very long history and as many agreed crops, and a
-# farm whose many fields have rents of their own. It runs the built program, $PROGRAM, in an empty
-# folder.
+# Runs the built program, $PROGRAM, in an empty folder, on farms far larger than real ones:
+# - an estate of 20,000 fields, each with 25 harvests and 10 treatments
+# - that estate under a harvest_or_year table
+# - that estate with its crops in Greek
+# - that estate with its last cost written as 4.000, which is refused
+# - one field with a very long history, and as many agreed crops
+# - a farm of 200,000 fields that have rents of their own
 set -eu
 
 awk 'BEGIN {
