@@ -108,3 +108,7 @@ test "any reference that can be seen counts as consent" {
   settled = settle(with_consent("2024-09-01", each(`\u2800Letter`, "N/A")))
   expect settled.totals.due_to_tenant == 34_966.81
 }
+
+test "a symbol that some fonts draw as nothing counts as seen" {
+  expect settle(with_consent("2024-09-01", "\u{1d159}")).totals.due_to_tenant == 34_966.81
+}

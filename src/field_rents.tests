@@ -233,3 +233,11 @@ test "a field's rent can't be negative, or a fraction of a cent" with scenarios 
     )
   })
 }
+
+test "a kept field that's left out changes the rent and the refund, with no warning" {
+  var lease = hill_farm()
+  expect settle(lease).yearly_rent.after == 6125
+  expect lease.fields.pop()?.name == "Home Field"
+  settled = settle(lease)
+  expect settled.yearly_rent.after == 2250 and settled.totals.due_to_tenant == 34_389.62
+}

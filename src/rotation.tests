@@ -121,3 +121,20 @@ test "a standing crop that's due after the lease's last year can still break a p
   lease.promises = [promise(:at_most(Limit { times: 0, in_years: 1 }))]
   expect settle(lease).fields[0].breaches.map(breach => breach.year) == [2027]
 }
+
+test "a promise for the year in which the land goes is charged from the first day of the next" {
+  clover = Promise {
+    name: "Clover in 2026",
+    crops: ["clover"],
+    rule: :grow_in(Season { year: 2026 }),
+    deduction_per_hectare: 75,
+  }
+
+  var lease = lease_of([top_field()])
+  lease.yearly_rent = 10_000
+  lease.promises = [clover]
+  lease.taken_back_on = day("2026-12-31")
+  expect settle(lease).totals.due_to_tenant == 0
+  lease.taken_back_on = day("2027-01-01")
+  expect settle(lease).totals.due_to_tenant == -750
+}

@@ -1,8 +1,8 @@
 // Settles farms whose names are typed in different ways. names.tests has the matching by itself.
 import unicode
-import server/scenarios
+import server/scenarios { run_command }
 import ./amounts { Balance }
-import ./examples { hill_farm, hill_farm_json }
+import ./examples { hill_farm, hill_farm_json, no_agreed_crops }
 import ./main { expect_refused, with_tool }
 import ./rotation { Limit, Promise, Season }
 import ./samples { day, grazed, harvest, lease_of, refusal, standing, top_field }
@@ -155,4 +155,25 @@ test "no name or reference can be only blanks" with scenarios {
       "\"{path}\": can't be blank",
     )
   )
+}
+
+test "a name is printed just as it was typed, in the statement and in the JSON" with scenarios {
+  typed = hill_farm_json([
+    no_agreed_crops,
+    (`["wheat", "barley", "oats"]`, `["Σιτάρι", "barley"]`),
+    ("Long Acre", "Işık"),
+    (`{"crop": "wheat"`, `{"crop": "σιτάρι"`),
+    (`"crop": "wheat"`, `"crop": "ΣΙΤΑΡΙ"`),
+  ])
+
+  with_tool(() => {
+    lines = run_command("", input: typed).stdout.lines().map(line => line.words().list().join(" "))
+    expect lines.has("Işık: 12 ha, 12 ha surrendered, 0 ha retained")
+    expect lines.has("Standing ΣΙΤΑΡΙ at 1,087.00 a hectare 13,044.00")
+    expect lines.has("The owner pays the tenant 32,446.81")
+
+    as_json = run_command("--json", input: typed).stdout
+    expect as_json.contains(`"name": "Işık"`) and as_json.contains(`"crop": "ΣΙΤΑΡΙ"`)
+    expect as_json.contains(`"due_to_tenant": 32446.81`)
+  })
 }

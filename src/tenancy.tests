@@ -1,5 +1,8 @@
 // Which tenancies are refused. A rule that has a file of tests has its refusals there.
-import ./examples { hill_farm, no_agreed_crops }
+import server/scenarios
+import ./amounts { Balance }
+import ./examples { Change, hill_farm, hill_farm_json, no_agreed_crops }
+import ./main { expect_refused, with_tool }
 import ./rotation { Season }
 import ./samples {
   day, grazed, harvest, home_field, lease_of, paid, promise, refusal, standing, top_field,
@@ -150,4 +153,66 @@ test "a harvest can't be listed twice, however it's typed, but a crop can be cut
   lease_of([field, Field { ..field, name: "Other" }]).validate()
   field.harvests.push(harvest(each("rye grass", "Rye\u{a0}grass\u{200b} "), "2025-06-01"))
   expect lease_of([field]).validate() fails :in_field("Top", :repeated_harvest(_))
+}
+
+test "a date that's long before the lease or long after it is taken as typed" {
+  (date, typed, due) = each(
+    ("2025-07-28", "2015-07-28", Balance(33_706.81)),  // The barley's harvest.
+    ("2026-08-15", "2062-08-15", Balance(33_346.81)),  // When the standing wheat is due.
+    ("2023-09-05", "2002-09-05", Balance(32_446.81)),  // The lime.
+  )
+
+  expect settle(hill_farm([(date, typed)])).totals.due_to_tenant == due
+}
+
+// Makes all the mistakes in the hill farm, and expects each to be named once those before it are
+// mended.
+fn expect_named_in_order(mistakes: [(Change, Str)]) {
+  with_tool(() => {
+    for i, (_, message) in mistakes {
+      expect_refused(hill_farm_json(mistakes[i..].map(mistake => mistake.0)), message)
+    }
+  })
+}
+
+test "of several mistakes in a tenancy, the same one is always named first" with scenarios {
+  expect_named_in_order([
+    (
+      ("24000", "24.000"),
+      `"fields[0].treatments[2].cost": must have at most 2 digits after the point`,
+    ),
+    (("2026-09-30", "2031-09-30"), "rent is prepaid for days that are outside the lease"),
+    ((`"hectares": 20`, `"hectares": 0`), `field "Home Field": it has no area`),
+    ((`"year": 2025`, `"year": 2031`), `promise "Clover in 2025": its year is outside the lease`),
+    (
+      (`"crop": "clover"`, `"crop": "clovr"`),
+      `field "Brook Meadow": "clovr" isn't one of the agreed crops`,
+    ),
+    (
+      (`"Long Acre",`, `"Long Acre", "fixed_rent": 100, "rent_per_hectare": 100,`),
+      `field "Long Acre": it has both a fixed_rent and a rent_per_hectare`,
+    ),
+  ])
+}
+
+test "of several mistakes in a field, the same one is always named first" with scenarios {
+  expect_named_in_order([
+    (
+      (`"surrendered": 12`, `"surrendered": 13`),
+      `field "Long Acre": more is surrendered than the field's area`,
+    ),
+    (
+      (`"2025-07-28"}`, `"2025-07-28"}, {"crop": "oats", "date": "2026-04-02"}`),
+      `field "Long Acre": the harvest of 2026-04-02 is after taken_back_on`,
+    ),
+    (
+      (`"2024-08-12"}`, `"2024-08-12"}, {"crop": "barley", "date": "2025-07-28"}`),
+      `field "Long Acre": the harvest of 2025-07-28 is listed twice`,
+    ),
+    (
+      ("2026-08-15", "2026-03-31"),
+      `field "Long Acre": the standing crop is due on 2026-03-31, which is before taken_back_on`,
+    ),
+    ((`"kind": "lime"`, `"kind": "marl"`), `field "Long Acre": there's no table for "marl"`),
+  ])
 }

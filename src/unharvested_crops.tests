@@ -1,6 +1,7 @@
 // A crop that's grazed or plowed in counts for promises, and uses up no treatment.
 import ./examples { hill_farm }
-import ./samples { refusal }
+import ./rotation { Breach }
+import ./samples { grazed, refusal }
 import ./settlement { settle }
 import ./tenancy { Tenancy }
 
@@ -31,4 +32,17 @@ test "barley that's plowed in still breaks the limit on cereals, and uses up no 
   lime = settled.fields[0].treatments[0]
   expect lime.value == 1440 and lime.steps == 1
   expect settled.totals.deductions == 900 and settled.totals.due_to_tenant == 32_806.81
+}
+
+test "a crop that's in the ground for several years needs an entry in the promised one" {
+  var lease = hill_farm()
+  lease.fields[1].harvests = []
+  lease.fields[1].unharvested_crops = [grazed("clover", "2026-03-01")]
+  settled = settle(lease)
+  expect settled.fields[1].breaches
+    == [Breach { promise: "Clover in 2025", year: 2025, deduction: 140 }]
+  expect settled.totals.due_to_tenant == 32_306.81
+
+  lease.fields[1].unharvested_crops.push(grazed("clover", "2025-06-10"))
+  expect settle(lease).totals.due_to_tenant == 32_446.81
 }
