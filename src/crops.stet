@@ -4,7 +4,7 @@ import time { Date }
 import ./amounts { Hectares, Money, TooLarge, is_nearest, nearest }
 import ./names { Name }
 
-// Each cut of a crop such as grass is a harvest of its own.
+// A crop that was cut and taken off the land. Each cut of a crop such as grass is a harvest.
 pub data Harvest is Json { crop: Name, date: Date }
 
 // A crop that was grazed or plowed in on `date`. It counts for promises, and uses up no treatment.

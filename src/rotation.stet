@@ -2,7 +2,6 @@
 import json { Json }
 import time { Date, Year }
 import ./amounts { Hectares, Money, TooLarge, is_nearest }
-import ./crops { Harvest }
 import ./names { Name }
 
 pub type Crops = List<Name> where not it.is_empty(), "can't be empty"
@@ -19,7 +18,7 @@ pub data Promise is Json {
   fields: FieldNames? = none,  // The names of the fields that it covers, if that isn't all of them.
 }
 
-// A crop belongs to the calendar year of its harvest.
+// A crop belongs to the calendar year in which it was harvested, grazed or plowed in, or is due.
 pub type Rule = at_most(Limit) | grow_in(Season)
 
 pub Rule is Json { tag = :member("type") }
@@ -32,29 +31,32 @@ pub data Season { year: Year }
 
 pub data Breach is Json { promise: Text, year: Int, deduction: Money }
 
-// What the tenant grew in a field. Its unharvested crops are among these, and so is the standing
-// crop, on the day that it's due.
-pub data Cropping { harvests: [Harvest], lease_began_on: Date, taken_back_on: Date }
+// Any crop that counts for a promise: a harvest, an unharvested crop, or the standing crop on the
+// day that it's due. Unlike a Harvest, it says nothing about what uses up a treatment.
+pub data GrownCrop { crop: Name, date: Date }
+
+// What was grown in a field, and when the tenant had it.
+pub data Cropping { grown_crops: [GrownCrop], lease_began_on: Date, taken_back_on: Date }
 
 internal fn Promise.covers(self, field_name: Str) -> Bool {
   if @fields is some(listed) { listed.has(field_name) } else { true }
 }
 
-// The rule for a breach, as the claims state it. `grown` is as in a Cropping.
+// The rule for a breach, as the claims state it.
 internal spec fn Promise.is_broken_in(
   self,
   year: Int,
-  grown: [Harvest],
+  grown_crops: [GrownCrop],
   lease_began_on: Date,
   taken_back_on: Date,
 ) -> Bool {
   opaque
 
   claim if result and year >= taken_back_on.year {
-    any harvest in grown { harvest.date.year == year }
+    any grown in grown_crops { grown.date.year == year }
   }
 
-  dates = grown.filter(harvest => @is_about(harvest.crop)).map(harvest => harvest.date)
+  dates = grown_crops.filter(grown => @is_about(grown.crop)).map(grown => grown.date)
   match @rule {
     :at_most(limit) => limit.is_exceeded_in(year, dates, lease_began_on)
     :grow_in(season) => year == season.year
@@ -86,8 +88,9 @@ internal fn Promise.breaches(self, cropping: Cropping, surrendered: Hectares) ->
   claim if succeeds { is_rising(result.map(breach => breach.year)) }
   claim if succeeds {
     every year: Int {
-      result.any(breach => breach.year == year)
-        == @is_broken_in(year, cropping.harvests, cropping.lease_began_on, cropping.taken_back_on)
+      result.any(breach => breach.year == year) == @is_broken_in(
+        year, cropping.grown_crops, cropping.lease_began_on, cropping.taken_back_on,
+      )
     }
   }
 
@@ -102,20 +105,19 @@ fn Promise.broken_years(self, cropping: Cropping) -> List<Int> {
   claim is_rising(result)
   claim every year: Int {
     result.has(year)
-      == @is_broken_in(year, cropping.harvests, cropping.lease_began_on, cropping.taken_back_on)
+      == @is_broken_in(year, cropping.grown_crops, cropping.lease_began_on, cropping.taken_back_on)
   }
 
   keys = Set.of(@crops.map(crop => names.key(crop)))
-  dates = cropping.harvests
-    .filter(harvest => keys.has(names.key(harvest.crop)))
-    .map(harvest => harvest.date)
+  dates =
+    cropping.grown_crops.filter(grown => keys.has(names.key(grown.crop))).map(grown => grown.date)
 
-  prove every harvest in cropping.harvests {
-    keys.has(names.key(harvest.crop)) == @is_about(harvest.crop)
+  prove every grown in cropping.grown_crops {
+    keys.has(names.key(grown.crop)) == @is_about(grown.crop)
   }
 
   prove dates
-    == cropping.harvests.filter(harvest => @is_about(harvest.crop)).map(harvest => harvest.date)
+    == cropping.grown_crops.filter(grown => @is_about(grown.crop)).map(grown => grown.date)
 
   match @rule {
     :at_most(limit) => limit.exceeded_years(dates, cropping.lease_began_on)
@@ -127,15 +129,15 @@ fn Promise.broken_years(self, cropping: Cropping) -> List<Int> {
   }
 }
 
-// The rule for a limit, as the claims state it: the tenant took one of these harvests in `year`,
-// and too many of the years that end with it had one.
+// The rule for a limit, as the claims state it: the tenant grew one of its crops in `year`, and
+// too many of the years that end with it had one. `dates` are those of its crops.
 spec fn Limit.is_exceeded_in(self, year: Int, dates: [Date], lease_began_on: Date) -> Bool {
   dates.any(date => date.year == year and date >= lease_began_on)
     and range_list(year + 1 - @in_years, year + 1).count(y => dates.any(date => date.year == y))
       > @times
 }
 
-// Harvests from before the lease count toward the limit, but aren't the tenant's breaches.
+// Crops from before the lease count toward the limit, but aren't the tenant's breaches.
 fn Limit.exceeded_years(self, dates: [Date], lease_began_on: Date) -> List<Int> {
   claim every year: Int {
     result.has(year) == @is_exceeded_in(year, dates, lease_began_on)
@@ -175,7 +177,7 @@ pub spec fn is_rising(years: [Int]) -> Bool {
   }
 }
 
-// Counting the years that had a harvest is the same as counting in a list that has each once.
+// Counting the years that had a crop is the same as counting in a list that has each once.
 proof fn years_are_counted_once(dates: [Date], years: [Int], from: Int, to: Int) {
   require is_rising(years)
   require every date in dates { years.has(date.year) }

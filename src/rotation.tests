@@ -6,9 +6,9 @@ import ./tenancy { Field }
 
 // The years in which a promise is broken, under a lease from October 2020 whose land is taken back
 // in April 2026.
-fn broken(rule: Rule, harvests: [Harvest], crops: [Name] = ["wheat", "barley"]) -> List<Int> {
+fn broken(rule: Rule, grown_crops: [GrownCrop], crops: [Name] = ["wheat", "barley"]) -> List<Int> {
   cropping = Cropping {
-    harvests,
+    grown_crops,
     lease_began_on: day("2020-10-01"),
     taken_back_on: day("2026-04-01"),
   }
@@ -16,7 +16,9 @@ fn broken(rule: Rule, harvests: [Harvest], crops: [Name] = ["wheat", "barley"]) 
   Promise { ..promise(rule), crops: copy crops }.broken_years(cropping)
 }
 
-fn wheat_in(years: [Int]) -> List<Harvest> { years.map(year => harvest("wheat", "{year}-08-01")) }
+fn grew(crop: Str, date: Str) -> GrownCrop { GrownCrop { crop, date: day(date) } }
+
+fn wheat_in(years: [Int]) -> List<GrownCrop> { years.map(year => grew("wheat", "{year}-08-01")) }
 
 fn at_most(times: Int, in_years: Int) -> Rule { :at_most(Limit { times, in_years }) }
 
@@ -38,19 +40,15 @@ test "two harvests in a year count once" {
 }
 
 test "a promise's crops count together, however they're typed, and others don't count" {
-  grown = [
-    harvest("Wheat", "2021-08-01"),
-    harvest("BARLEY ", "2022-08-01"),
-    harvest("beans", "2023-08-01"),
-  ]
+  grown = [grew("Wheat", "2021-08-01"), grew("BARLEY ", "2022-08-01"), grew("beans", "2023-08-01")]
   expect broken(at_most(1, 2), grown) == [2022]
 }
 
 test "a promise can type its own crops in any way too" {
-  harvests = wheat_in([2024, 2025])
+  grown = wheat_in([2024, 2025])
   crops: Crops = [each("Wheat", " WHEAT ")]
-  expect broken(at_most(1, 2), harvests, crops) == [2025]
-  expect broken(:grow_in(Season { year: 2025 }), harvests, crops) == []
+  expect broken(at_most(1, 2), grown, crops) == [2025]
+  expect broken(:grow_in(Season { year: 2025 }), grown, crops) == []
 }
 
 test "the tenant isn't charged for harvests before the lease, though they count toward a limit" {
@@ -82,7 +80,7 @@ test "a promise's list of fields can't be empty" {
 }
 
 test "a character that can't be seen neither hides a breach nor makes one" {
-  pasted = [harvest("wheat", "2024-08-01"), harvest("barley\u{200b}", "2025-08-01")]
+  pasted = [grew("wheat", "2024-08-01"), grew("barley\u{200b}", "2025-08-01")]
   expect broken(at_most(1, 2), pasted) == [2025]
   expect broken(:grow_in(Season { year: 2025 }), pasted) == []
 }

@@ -10,7 +10,7 @@ import ./field_rents { RentRates, YearlyRent }
 import ./land { Division }
 import ./names
 import ./rent { PrepaidRent }
-import ./rotation { Breach, Cropping, Promise }
+import ./rotation { Breach, Cropping, GrownCrop, Promise }
 import ./tenancy { Field, Problem, Tenancy }
 import ./treatments { BenefitTable, History, Step, Treatment, TreatmentItem }
 
@@ -388,12 +388,13 @@ spec fn is_broken(lease: Tenancy, field: Field, promise: Promise, year: Int) -> 
   is_covered and promise.is_broken_in(year, grown_in(field), lease.first_day, lease.taken_back_on)
 }
 
-// An unharvested crop counts as a harvest of its date, and the standing crop as one of its due day.
-spec fn grown_in(field: Field) -> [Harvest] {
-  past = field.harvests
-    + field.unharvested_crops.map(grown => Harvest { crop: grown.crop, date: grown.date })
+// For a promise, a harvest and an unharvested crop count on their dates, and the standing crop on
+// the day that it's due.
+spec fn grown_in(field: Field) -> [GrownCrop] {
+  past = field.harvests.map(harvest => GrownCrop { crop: harvest.crop, date: harvest.date })
+    + field.unharvested_crops.map(uncut => GrownCrop { crop: uncut.crop, date: uncut.date })
   standing = field.standing_crop else return past
-  past + [Harvest { crop: standing.crop, date: standing.harvest_due }]
+  past + [GrownCrop { crop: standing.crop, date: standing.harvest_due }]
 }
 
 fn settle_field(
@@ -468,22 +469,12 @@ fn find_breaches(lease: Tenancy, field: Field) -> List<Breach> fails TooLarge {
   claim if succeeds { are_breaches_of(result, lease, field) }
   claim if succeeds and field.surrendered == 0 { result.all(breach => breach.deduction == 0) }
 
-  // A promise is about what was grown, whether or not it was cut.
-  var harvests = field.harvests
-    + field.unharvested_crops.map(grown => Harvest { crop: grown.crop, date: grown.date })
-
-  // The tenant chose to sow the standing crop and is paid for it, so it counts as grown.
-  if field.standing_crop is some(standing) {
-    harvests.push(Harvest { crop: standing.crop, date: standing.harvest_due })
-  }
-
+  grown_crops = crops_grown(field)
   cropping = Cropping {
-    harvests,
+    grown_crops,
     lease_began_on: lease.first_day,
     taken_back_on: lease.taken_back_on,
   }
-
-  prove cropping.harvests == grown_in(field)
 
   var breaches = List<Breach>()
   for i, promise in lease.promises {
@@ -497,6 +488,21 @@ fn find_breaches(lease: Tenancy, field: Field) -> List<Breach> fails TooLarge {
   }
 
   breaches
+}
+
+// A promise is about what was grown, whether or not it was cut.
+fn crops_grown(field: Field) -> List<GrownCrop> {
+  claim result == grown_in(field)
+
+  var grown = field.harvests.map(harvest => GrownCrop { crop: harvest.crop, date: harvest.date })
+  grown += field.unharvested_crops.map(uncut => GrownCrop { crop: uncut.crop, date: uncut.date })
+
+  // The tenant chose to sow the standing crop and is paid for it, so it counts as grown.
+  if field.standing_crop is some(standing) {
+    grown.push(GrownCrop { crop: standing.crop, date: standing.harvest_due })
+  }
+
+  grown
 }
 
 // If two tenancies differ in a field only by one more harvest, no treatment there is worth more.

@@ -36,7 +36,8 @@ pub data Treatment is Json {
   consent: Consent? = none,
 }
 
-// What had happened in a field by the day that it was taken back.
+// What can use up a field's treatments by the day that it's taken back. Only a crop that was cut is
+// a harvest, so an unharvested one has no place here.
 pub data History { harvests: [Harvest], has_standing_crop: Bool, taken_back_on: Date }
 
 pub data TreatmentItem is Json {
