@@ -8,6 +8,9 @@ pub type Money = Balance where it >= 0, "can't be negative"
 pub type Area = Decimal(4)
 pub type Hectares = Area where it >= 0, "can't be negative"
 
+// This is for the claims. Code takes the number from the type, so that one slip can't change both.
+pub const square_meters_per_hectare = 10_000
+
 pub data TooLarge {}
 
 TooLarge is Shown {
@@ -129,7 +132,7 @@ fn share_rounded_down(amount: Money, part: Portion, whole: Portion) -> (Money, P
 // Returns what a rate comes to over an area, to the nearest cent.
 pub fn for_area(per_hectare: Money, area: Hectares) -> Money fails TooLarge {
   claim if succeeds {
-    is_nearest(result.units, per_hectare.units * area.units, 10_000)
+    is_nearest(result.units, per_hectare.units * area.units, square_meters_per_hectare)
   }
 
   per_hectare.mul(area, :half_up) else fail TooLarge {}

@@ -1,7 +1,7 @@
 // A field's cropping history, and the value of the crop that's still growing in it.
 import json { Json }
 import time { Date }
-import ./amounts { Hectares, Money, TooLarge, is_nearest, nearest }
+import ./amounts { Hectares, Money, TooLarge, is_nearest, nearest, square_meters_per_hectare }
 import ./names { Name }
 
 // A crop that was cut and taken off the land. Each cut of a crop such as grass is a harvest.
@@ -13,6 +13,8 @@ pub data UnharvestedCrop is Json { crop: Name, date: Date }
 pub type Weight = Decimal(3)
 pub type Tonnes = Weight where it >= 0, "can't be negative"
 
+const kilograms_per_tonne = 1000
+
 pub data StandingCrop is Json {
   crop: Name,
   harvest_due: Date,
@@ -23,12 +25,13 @@ pub data StandingCrop is Json {
 
 pub data CropItem is Json { crop: Text, per_hectare: Money, value: Money }
 
-// The rule for a crop's value, as the claims state it. A tonne is 1,000 units, a hectare 10,000.
+// The rule for a crop's value, as the claims state it.
 internal spec fn CropItem.is_value_of(self, standing: StandingCrop, surrendered: Hectares) -> Bool {
-  sale = nearest(standing.price_per_tonne.units * standing.tonnes_per_hectare.units, 1000)
+  sale =
+    nearest(standing.price_per_tonne.units * standing.tonnes_per_hectare.units, kilograms_per_tonne)
   @crop == standing.crop
     and @per_hectare.units == max(sale - standing.costs_to_come_per_hectare.units, 0)
-    and is_nearest(@value.units, @per_hectare.units * surrendered.units, 10_000)
+    and is_nearest(@value.units, @per_hectare.units * surrendered.units, square_meters_per_hectare)
 }
 
 // The tenant gets what the crop would have sold for, less the costs still to come. A crop that

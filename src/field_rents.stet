@@ -1,8 +1,10 @@
 // Works out each field's yearly rent, and how far it falls when land is surrendered.
 import json { Json }
-import ./amounts { Balance, Money, TooLarge, is_fair_share, is_nearest, nearest }
+import ./amounts { Balance, Hectares, Money, TooLarge, is_fair_share, is_nearest, nearest }
 import ./land { Division }
 import ./tenancy { Field, Tenancy }
+
+const one_hectare: Hectares = 1
 
 pub data YearlyRent is Json { before: Money, reduction: Money, after: Money }
 
@@ -198,7 +200,7 @@ pub spec fn are_rates_of(shown: RentRates?, lease: Tenancy) -> Bool {
   exact = lease.fields.sum(field => field.hectares.units * (field.rent_per_hectare?.units else 0))
   rates = shown else return lease.fields.all(field => field.rent_per_hectare is none)
   lease.fields.any(field => field.rent_per_hectare is not none)
-    and is_nearest(rates.total.units, exact, 10_000)
+    and is_nearest(rates.total.units, exact, amounts.square_meters_per_hectare)
     and rates.shared.units == lease.shared_cents()
 }
 
@@ -210,8 +212,7 @@ pub fn rates(lease: Tenancy) -> RentRates? fails TooLarge {
 
   if not lease.has_rates() { return none }
 
-  // A hectare is 10,000 units.
   exact = amounts.total_portion(lease.fields.map(field => field.portion_of(field.hectares)))
-  cents = Int.of(exact.div_round(10_000, :half_up) else never) else fail TooLarge {}
+  cents = Int.of(exact.div_round(one_hectare.units, :half_up) else never) else fail TooLarge {}
   RentRates { total: Balance.units(cents), shared: lease.yearly_rent - lease.fixed_rents() }
 }

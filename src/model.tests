@@ -8,6 +8,8 @@ import ./settlement { settle }
 import ./tenancy { Tenancy }
 import ./treatments { CountedStep }
 
+const hectare = 10_000  // In square meters.
+
 fn rounded(exact: Int, divisor: Int) -> Int {
   exact / divisor + if 2 * (exact % divisor) >= divisor { 1 } else { 0 }
 }
@@ -42,7 +44,7 @@ fn work_cents(terms: Terms, plot: Plot, work: Work) -> Int {
 
 fn crop_cents(plot: Plot) -> Int {
   sown = plot.standing else return 0
-  rounded(max(sown.tonnes * 20_000 - 40_000, 0) * plot.lost, 10_000)
+  rounded(max(sown.tonnes * 20_000 - 40_000, 0) * plot.lost, hectare)
 }
 
 // The half years in `year` in which a cereal was harvested, grazed or plowed in, or is due.
@@ -147,7 +149,8 @@ test "a settlement matches the model" (terms: Terms, drawn: List<Plot>) {
       == plot.works.map(work => work_steps(plot, work))
     expect field.breaches.map(breach => breach.year) == broken
 
-    balance = values.sum() + crop_cents(plot) - broken.size * rounded(8000 * Int(plot.lost), 10_000)
+    balance =
+      values.sum() + crop_cents(plot) - broken.size * rounded(8000 * Int(plot.lost), hectare)
     expect (field.totals.due_to_tenant - field.rent_refund).units == balance
     due += balance
   }
@@ -233,7 +236,7 @@ test "a farm with fixed rents or rates matches the model" (
     == by_area.totals.due_to_tenant - by_area.prepaid_rent.refunded
 
   rated = lots.filter(lot => has_rates and lot.fixed is none)
-  total = rounded(rated.sum(lot => (Int(lot.plot.lost) + lot.plot.kept) * lot.rate), 10_000)
+  total = rounded(rated.sum(lot => (Int(lot.plot.lost) + lot.plot.kept) * lot.rate), hectare)
   expect settled.rent_rates?.total.units == if rated.is_empty() { none } else { total }
 }
 

@@ -1,7 +1,7 @@
 // Finds the rotation promises that were broken in a field, and what each breach costs the tenant.
 import json { Json }
 import time { Date, Year }
-import ./amounts { Hectares, Money, TooLarge, is_nearest }
+import ./amounts { Hectares, Money, TooLarge, is_nearest, square_meters_per_hectare }
 import ./names { Name }
 
 pub type Crops = List<Name> where not it.is_empty(), "can't be empty"
@@ -74,7 +74,7 @@ internal spec fn Breach.is_charged_under(self, promise: Promise, surrendered: He
     and is_nearest(
       @deduction.units,
       promise.deduction_per_hectare.units * surrendered.units,
-      10_000,
+      square_meters_per_hectare,
     )
 }
 

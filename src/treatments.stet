@@ -11,6 +11,9 @@ pub type Percent = Percentage where 0 <= it <= 100, "must be from 0 to 100"
 
 const all_of_it: Percent = 100
 
+// The same in hundredths of a percent. It's for the claims, so that one slip can't change both.
+const hundred_percent = 10_000
+
 // What moves a treatment one step along its table.
 pub type Step = harvest | harvest_or_standing_crop | year | harvest_or_year
 
@@ -129,7 +132,7 @@ internal spec fn Treatment.cents_due(
   if table.needs_consent and @consent is none { return 0 }
 
   percent = table.percent_left.get(@steps_taken(table.used_up_by, history)) else return 0
-  nearest(nearest(@cost.units * surrendered.units, original.units) * percent.units, 10_000)
+  nearest(nearest(@cost.units * surrendered.units, original.units) * percent.units, hundred_percent)
 }
 
 // Whether the working that's shown beside a treatment is true, and is what gave its value.
@@ -141,7 +144,7 @@ internal spec fn TreatmentItem.shows_working(
   field: Division,
 ) -> Bool {
   opaque
-  unused = nearest(@surrendered_cost.units * @percent_left.units, 10_000)
+  unused = nearest(@surrendered_cost.units * @percent_left.units, hundred_percent)
   @kind == treatment.kind
     and @applied_on == treatment.applied_on
     and field.is_surrendered_share(@surrendered_cost, of: treatment.cost)
