@@ -7,6 +7,7 @@ import ./src/crops
 import ./src/field_rents
 import ./src/land
 import ./src/names
+import ./src/problems
 import ./src/rent
 import ./src/rotation
 import ./src/settlement
@@ -61,9 +62,9 @@ pub type YearlyRent = field_rents.YearlyRent
 pub type RentRates = field_rents.RentRates
 
 // Why it refuses a tenancy.
-pub type Problem = tenancy.Problem
-pub type FieldProblem = tenancy.FieldProblem
-pub type PromiseProblem = tenancy.PromiseProblem
+pub type Problem = problems.Problem
+pub type FieldProblem = problems.FieldProblem
+pub type PromiseProblem = problems.PromiseProblem
 pub type TooLarge = amounts.TooLarge
 
 // Names and amounts.

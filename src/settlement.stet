@@ -9,9 +9,10 @@ import ./crops { CropItem, Harvest }
 import ./field_rents { RentRates, YearlyRent }
 import ./land { Division }
 import ./names
+import ./problems { Problem }
 import ./rent { PrepaidRent }
 import ./rotation { Breach, Cropping, GrownCrop, Promise }
-import ./tenancy { Field, Problem, Tenancy }
+import ./tenancy { Field, Tenancy }
 import ./treatments { BenefitTable, History, Step, Treatment, TreatmentItem }
 
 pub data Settlement is Json {
