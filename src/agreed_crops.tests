@@ -1,4 +1,5 @@
 // A list of agreed crops gets any other crop refused, and changes nothing else.
+import ./checks { validate }
 import ./examples { hill_farm, no_agreed_crops }
 import ./rotation { Promise, Season }
 import ./samples { grazed, harvest, home_field, lease_of, promise, refusal, standing, top_field }
@@ -40,18 +41,18 @@ test "every crop in a field has to be an agreed one, even if the field is kept" 
   )
 
   var lease = lease_of([top_field(), kept])
-  lease.validate()
+  validate(lease)
   lease.crops = ["oats"]
-  expect lease.validate() fails :in_field("Home", :unknown_crop("Kale"))
+  expect validate(lease) fails :in_field("Home", :unknown_crop("Kale"))
   lease.crops = ["oats", " ka\u{200b}le"]
-  lease.validate()
+  validate(lease)
 }
 
 test "a promise's crops have to be agreed, and an agreed crop may be repeated or unused" {
   var lease = lease_of([top_field()])
   lease.promises = [Promise { ..promise(:grow_in(Season { year: 2025 })), fields: Set.of(["Top"]) }]
   lease.crops = ["wheat", "Wheat", "wheat", "flax", "BARLEY"]
-  lease.validate()
+  validate(lease)
   lease.crops = ["wheat"]
-  expect lease.validate() fails :in_promise("Cereals", :unknown_crop("barley"))
+  expect validate(lease) fails :in_promise("Cereals", :unknown_crop("barley"))
 }

@@ -1,6 +1,7 @@
 // The owner's consent to a treatment: when it's needed, and what counts as one.
 import json
 import server/scenarios
+import ./checks { validate }
 import ./examples { hill_farm, hill_farm_json }
 import ./land { Division }
 import ./main { expect_refused, with_tool }
@@ -82,13 +83,13 @@ test "a consent is from no later than the lease's last day, even if it isn't nee
   consent = Consent { given_on: day("2030-09-30"), reference: "letter" }
   field.treatments = [lime, Treatment { ..lime, consent }]
   other = Field { ..top_field(), name: "Other" }
-  lease_of([other, field]).validate()
+  validate(lease_of([other, field]))
   field.treatments[1].consent = Consent {
     ..consent,
     given_on: day(each("2030-10-01", "9999-12-31")),
   }
 
-  expect lease_of([other, field]).validate() fails :in_field(_, :late_consent(_))
+  expect validate(lease_of([other, field])) fails :in_field(_, :late_consent(_))
 }
 
 test "a consent's reference has to be something that can be seen" {

@@ -2,6 +2,7 @@
 import json { Json }
 import ./amounts { Balance, Hectares, Money, TooLarge, is_fair_share, is_nearest, nearest }
 import ./land { Division }
+import ./rules/tenancy_rules { has_sound_rents, makes_sense }
 import ./tenancy { Field, Tenancy }
 
 const one_hectare: Hectares = 1
@@ -82,7 +83,7 @@ pub proof fn falls_by_area(lease: Tenancy, farm: Division) {
 }
 
 proof fn shared_rent_is_carried(lease: Tenancy) {
-  require lease.has_sound_rents() and lease.fields.all(field => field.has_sound_areas())
+  require has_sound_rents(lease) and lease.fields.all(field => field.has_sound_areas())
 
   claim lease.shared_cents() == 0 or all_lost(lease) + all_kept(lease) > 0
 }
@@ -90,7 +91,7 @@ proof fn shared_rent_is_carried(lease: Tenancy) {
 // Returns a rent for each of the tenancy's fields. The fall and what's left are split separately,
 // so that no spare cent takes rent off a field that's kept, or leaves any on one that's gone.
 pub fn by_field(lease: Tenancy) -> List<YearlyRent> fails TooLarge {
-  proved require lease.makes_sense()
+  proved require makes_sense(lease)
 
   claim if succeeds {
     result.size == lease.fields.size
@@ -206,7 +207,7 @@ pub spec fn are_rates_of(shown: RentRates?, lease: Tenancy) -> Bool {
 
 // Returns none if no field has a rate.
 pub fn rates(lease: Tenancy) -> RentRates? fails TooLarge {
-  proved require lease.has_sound_rents()
+  proved require has_sound_rents(lease)
 
   claim if succeeds { are_rates_of(result, lease) }
 

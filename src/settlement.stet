@@ -5,6 +5,7 @@ must only panic explicitly
 import json { Json }
 import time { Date }
 import ./amounts { Balance, Money, Portion, TooLarge }
+import ./checks
 import ./crops { CropItem, Harvest }
 import ./field_rents { RentRates, YearlyRent }
 import ./land { Division }
@@ -12,6 +13,7 @@ import ./names
 import ./problems { Problem }
 import ./rent { PrepaidRent }
 import ./rotation { Breach, Cropping, GrownCrop, Promise }
+import ./rules/tenancy_rules { can_settle, can_value, has_sound_promises, makes_sense }
 import ./tenancy { Field, Tenancy }
 import ./treatments { BenefitTable, History, Step, Treatment, TreatmentItem }
 
@@ -46,18 +48,18 @@ pub fn settle(lease: Tenancy) -> Settlement fails Problem | TooLarge {
   claim never panics
 
   // A tenancy that makes sense is only ever refused for its size, and no other is settled.
-  claim (fails Problem) == not lease.makes_sense()
+  claim (fails Problem) == not makes_sense(lease)
 
   // So the rules that are claimed of `work_out` hold here too.
   claim if succeeds { work_out(lease) returns settled and result == settled }
 
-  lease.validate()
+  checks.validate(lease)
   work_out(lease)
 }
 
 // This never reads the agreed crops, which is why they can't change an amount.
 fn work_out(lease: Tenancy) -> Settlement fails TooLarge {
-  proved require lease.makes_sense()
+  proved require makes_sense(lease)
 
   // No land appears or vanishes, in any field or over the farm.
   claim if succeeds {
@@ -404,7 +406,7 @@ fn settle_field(
   yearly_rent: YearlyRent,
   rent_refund: Money,
 ) -> FieldSettlement fails TooLarge {
-  proved require lease.can_settle(field) and lease.has_sound_promises()
+  proved require can_settle(lease, field) and has_sound_promises(lease)
 
   claim if succeeds {
     result.adds_up() and result.pays_for_treatments(lease, field) and result.pays_for_crop(field)
@@ -450,7 +452,7 @@ fn Totals.of(credits: [Money], deductions: [Money]) -> Totals fails TooLarge {
 }
 
 fn value_treatment(lease: Tenancy, field: Field, treatment: Treatment) -> TreatmentItem {
-  proved require field.has_sound_areas() and lease.can_value(treatment)
+  proved require field.has_sound_areas() and can_value(lease, treatment)
 
   claim result.value.units == cents_due(lease, field, treatment)
 
@@ -465,7 +467,7 @@ fn value_treatment(lease: Tenancy, field: Field, treatment: Treatment) -> Treatm
 }
 
 fn find_breaches(lease: Tenancy, field: Field) -> List<Breach> fails TooLarge {
-  proved require lease.has_sound_promises()
+  proved require has_sound_promises(lease)
 
   claim if succeeds { are_breaches_of(result, lease, field) }
   claim if succeeds and field.surrendered == 0 { result.all(breach => breach.deduction == 0) }
@@ -716,7 +718,7 @@ proof fn same_field_has_same_breaches(
   other: Tenancy,
   i: Int,
 ) {
-  require differ_only_in_rent(one, other, i) and one.has_sound_promises()
+  require differ_only_in_rent(one, other, i) and has_sound_promises(one)
 
   require are_breaches_of(first, one, one.fields[i])
     and are_breaches_of(second, other, other.fields[i])
@@ -760,7 +762,7 @@ pub proof fn no_year_is_charged_unfairly(lease: Tenancy, i: Int) {
   }
 
   // Every breach is of some promise, and no promise can be broken before the lease's first year.
-  prove if lease.has_sound_promises() {
+  prove if has_sound_promises(lease) {
     every promise in lease.promises {
       every year: Int {
         if is_broken(lease, lease.fields[i], promise, year) { year >= lease.first_day.year }

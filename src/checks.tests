@@ -1,9 +1,11 @@
 // Which tenancies are refused. A rule that has a file of tests has its refusals there.
 import server/scenarios
 import ./amounts { Balance }
+import ./crops { StandingCrop }
 import ./examples { Change, hill_farm, hill_farm_json, no_agreed_crops }
 import ./main { expect_refused, with_tool }
-import ./rotation { Season }
+import ./names { Name }
+import ./rotation { Promise, Season }
 import ./samples {
   day, grazed, harvest, home_field, lease_of, paid, promise, refusal, standing, top_field,
   treatment,
@@ -12,61 +14,61 @@ import ./settlement { settle }
 
 test "land can be taken back on any day of the lease, and on no other" {
   lease = lease_of([top_field()])
-  Tenancy { ..lease, taken_back_on: day(each("2020-10-01", "2030-09-30")) }.validate()
+  validate(Tenancy { ..lease, taken_back_on: day(each("2020-10-01", "2030-09-30")) })
   outside = Tenancy { ..lease, taken_back_on: day(each("2020-09-30", "2030-10-01")) }
-  expect outside.validate() fails :taken_back_outside_lease
+  expect validate(outside) fails :taken_back_outside_lease
 }
 
 test "some land has to be surrendered" {
-  expect lease_of([]).validate() fails :nothing_surrendered
-  expect lease_of([home_field()]).validate() fails :nothing_surrendered
+  expect validate(lease_of([])) fails :nothing_surrendered
+  expect validate(lease_of([home_field()])) fails :nothing_surrendered
 }
 
 test "a field can't be listed twice, however it's typed" {
   again = Field { ..top_field(), name: " TOP" }
-  expect lease_of([top_field(), again]).validate() fails :in_field(" TOP", :repeated_name)
+  expect validate(lease_of([top_field(), again])) fails :in_field(" TOP", :repeated_name)
 }
 
 test "a field has an area, and surrenders no more than that" {
   empty = Field { name: "Top", hectares: 0 }
-  expect lease_of([empty]).validate() fails :in_field("Top", :no_area)
+  expect validate(lease_of([empty])) fails :in_field("Top", :no_area)
   over = Field { ..top_field(), surrendered: 10.0001 }
-  expect lease_of([over]).validate() fails :in_field("Top", :surrenders_too_much)
+  expect validate(lease_of([over])) fails :in_field("Top", :surrenders_too_much)
 }
 
 test "rent can only be prepaid for days of the lease" {
   var lease = lease_of([top_field()])
   lease.prepaid_rent = [paid("2020-10-01", "2030-09-30", 1)]
-  lease.validate()
+  validate(lease)
   lease.prepaid_rent = [
     each(paid("2020-09-30", "2026-09-30", 1), paid("2026-01-01", "2030-10-01", 1)),
   ]
-  expect lease.validate() fails :prepaid_outside_lease
+  expect validate(lease) fails :prepaid_outside_lease
 }
 
 test "a harvest is on or before the day that land is taken back" {
   var field = top_field()
   field.harvests = [harvest("kale", "2026-04-01")]
-  lease_of([field]).validate()
+  validate(lease_of([field]))
   field.harvests.push(harvest("kale", "2026-04-02"))
-  expect lease_of([field]).validate() fails :in_field("Top", :late_harvest(_))
+  expect validate(lease_of([field])) fails :in_field("Top", :late_harvest(_))
 }
 
 test "an unharvested crop is on or before the day that land is taken back, and may be repeated" {
   var field = top_field()
   field.harvests = [harvest("kale", "2026-04-01")]
   field.unharvested_crops = [grazed("kale", "2026-04-01"), grazed("kale", "2026-04-01")]
-  lease_of([field]).validate()
+  validate(lease_of([field]))
   field.unharvested_crops.push(grazed("kale", "2026-04-02"))
-  expect lease_of([field]).validate() fails :in_field("Top", :late_unharvested_crop(_))
+  expect validate(lease_of([field])) fails :in_field("Top", :late_unharvested_crop(_))
 }
 
 test "a standing crop is due on or after the day that land is taken back" {
   var field = top_field()
   field.standing_crop = StandingCrop { ..standing("kale"), harvest_due: day("2026-04-01") }
-  lease_of([field]).validate()
+  validate(lease_of([field]))
   field.standing_crop = StandingCrop { ..standing("kale"), harvest_due: day("2026-03-31") }
-  expect lease_of([field]).validate() fails :in_field("Top", :crop_overdue(_))
+  expect validate(lease_of([field])) fails :in_field("Top", :crop_overdue(_))
 }
 
 test "a standing crop can't be listed as harvested when it's due, even if the field is kept" {
@@ -74,9 +76,9 @@ test "a standing crop can't be listed as harvested when it's due, even if the fi
   field.standing_crop = StandingCrop { ..standing("rye grass"), harvest_due: day("2026-04-01") }
   field.harvests = [harvest("rye grass", "2026-03-31"), harvest("peas", "2026-04-01")]
   other = Field { ..top_field(), name: "Other", harvests: [harvest("rye grass", "2026-04-01")] }
-  lease_of([other, field]).validate()
+  validate(lease_of([other, field]))
   field.harvests.insert(each(0..=2), harvest("Rye\u{a0}Grass ", "2026-04-01"))
-  expect lease_of([other, field]).validate() fails :in_field(
+  expect validate(lease_of([other, field])) fails :in_field(
     _,
     :crop_already_harvested("rye grass", _),
   )
@@ -85,24 +87,24 @@ test "a standing crop can't be listed as harvested when it's due, even if the fi
 test "a treatment has a table, and is on or before the day that land is taken back" {
   var field = top_field()
   field.treatments = [treatment("lime", "2026-04-01", 1)]
-  lease_of([field]).validate()
+  validate(lease_of([field]))
   field.treatments = [treatment("lime", "2026-04-02", 1)]
-  expect lease_of([field]).validate() fails :in_field("Top", :late_treatment(_))
+  expect validate(lease_of([field])) fails :in_field("Top", :late_treatment(_))
   field.treatments = [treatment("marl", "2026-04-01", 1)]
-  expect lease_of([field]).validate() fails :in_field("Top", :no_table("marl"))
+  expect validate(lease_of([field])) fails :in_field("Top", :no_table("marl"))
 }
 
 test "a promise is listed once, for fields that exist and a year of the lease" {
   var lease = lease_of([top_field()])
   sound = promise(:grow_in(Season { year: each(2020, 2030) }))
   lease.promises = [Promise { ..sound, fields: Set.of(["Top"]) }]
-  lease.validate()
+  validate(lease)
   lease.promises = [sound, sound]
-  expect lease.validate() fails :in_promise("Cereals", :repeated_name)
+  expect validate(lease) fails :in_promise("Cereals", :repeated_name)
   lease.promises = [Promise { ..sound, fields: Set.of(["Tpo"]) }]
-  expect lease.validate() fails :in_promise("Cereals", :unknown_field("Tpo"))
+  expect validate(lease) fails :in_promise("Cereals", :unknown_field("Tpo"))
   lease.promises = [promise(:grow_in(Season { year: each(2019, 2031) }))]
-  expect lease.validate() fails :in_promise("Cereals", :year_outside_lease)
+  expect validate(lease) fails :in_promise("Cereals", :year_outside_lease)
 }
 
 test "a promise can't be listed twice, however it's typed" {
@@ -110,20 +112,20 @@ test "a promise can't be listed twice, however it's typed" {
   cereals = promise(:grow_in(Season { year: 2025 }))
   name: Name = each("cereals", " cereals", "CEREALS ")
   lease.promises = [cereals, Promise { ..cereals, name: "Roots" }, Promise { ..cereals, name }]
-  expect lease.validate() fails :in_promise(_, :repeated_name)
+  expect validate(lease) fails :in_promise(_, :repeated_name)
 }
 
 test "a treatment's kind and a promise's fields have to be spelled exactly" {
   var lease = lease_of([top_field()])
   lease.promises = [Promise { ..promise(:grow_in(Season { year: 2025 })), fields: Set.of(["top"]) }]
-  expect lease.validate() fails :in_promise("Cereals", :unknown_field("top"))
+  expect validate(lease) fails :in_promise("Cereals", :unknown_field("top"))
   limed = Field { ..top_field(), treatments: [treatment("Lime", "2025-09-01", 1)] }
-  expect lease_of([limed]).validate() fails :in_field("Top", :no_table("Lime"))
+  expect validate(lease_of([limed])) fails :in_field("Top", :no_table("Lime"))
 }
 
 test "a field can't be listed again with another kind of space" {
   fields = ["Long Acre", "Long\u{a0}Acre"].map(name => Field { ..top_field(), name })
-  expect lease_of(fields).validate() fails :in_field(_, :repeated_name)
+  expect validate(lease_of(fields)) fails :in_field(_, :repeated_name)
 }
 
 // Long Acre has one more harvest on the day of its barley. Any crop is allowed.
@@ -150,9 +152,9 @@ test "a harvest can't be listed twice, however it's typed, but a crop can be cut
     harvest("peas", "2025-06-01"),
     harvest("rye grass", "2025-06-02"),
   ]
-  lease_of([field, Field { ..field, name: "Other" }]).validate()
+  validate(lease_of([field, Field { ..field, name: "Other" }]))
   field.harvests.push(harvest(each("rye grass", "Rye\u{a0}grass\u{200b} "), "2025-06-01"))
-  expect lease_of([field]).validate() fails :in_field("Top", :repeated_harvest(_))
+  expect validate(lease_of([field])) fails :in_field("Top", :repeated_harvest(_))
 }
 
 test "a date that's long before the lease or long after it is taken as typed" {
