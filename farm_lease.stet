@@ -4,7 +4,6 @@ pub module
 
 import ./src/amounts
 import ./src/crops
-import ./src/field_rents
 import ./src/land
 import ./src/names
 import ./src/problems
@@ -33,7 +32,7 @@ pub fn statement_text(settled: Settlement) -> Text { statement.text(settled) }
 // What the agent supplies.
 pub type Tenancy = tenancy.Tenancy
 pub type Field = tenancy.Field
-pub type Prepayment = rent.Prepayment
+pub type Prepayment = tenancy.Prepayment
 pub type Harvest = crops.Harvest
 pub type UnharvestedCrop = crops.UnharvestedCrop
 pub type StandingCrop = crops.StandingCrop
@@ -58,8 +57,8 @@ pub type TreatmentItem = treatments.TreatmentItem
 pub type CountedStep = treatments.CountedStep
 pub type Breach = rotation.Breach
 pub type PrepaidRent = rent.PrepaidRent
-pub type YearlyRent = field_rents.YearlyRent
-pub type RentRates = field_rents.RentRates
+pub type YearlyRent = rent.YearlyRent
+pub type RentRates = rent.RentRates
 
 // Why it refuses a tenancy.
 pub type Problem = problems.Problem

@@ -4,6 +4,7 @@ import time { Date }
 import ./crops { StandingCrop }
 import ./names
 import ./problems { FieldProblem, Problem }
+import ./rent
 import ./rules/tenancy_rules {
   agrees_to_crops_in, allows_field, has_sound_promises, has_sound_rents, makes_sense,
   names_only_agreed_crops,
@@ -202,18 +203,18 @@ fn validate_rents(lease: Tenancy) fails Problem {
     }
   }
 
-  if lease.has_rates()
-      and lease.fields.first_where(field => not field.has_own_rent()) is some(field) {
+  if rent.has_rates(lease)
+      and lease.fields.first_where(field => not rent.has_own_rent(field)) is some(field) {
     fail :in_field(field.name, :no_rate)
   }
 
-  fixed = lease.fixed_rents() catch _ { fail :fixed_rents_too_high(none, lease.yearly_rent) }
+  fixed = rent.fixed_rents(lease) catch _ { fail :fixed_rents_too_high(none, lease.yearly_rent) }
   if fixed > lease.yearly_rent { fail :fixed_rents_too_high(fixed, lease.yearly_rent) }
   if fixed < lease.yearly_rent
-      and lease.fields.all(field => field.portion_of(field.hectares) == 0) {
+      and lease.fields.all(field => rent.portion_of(field, field.hectares) == 0) {
     fail :shared_rent_not_carried(lease.yearly_rent - fixed)
   }
 
   // The refund would be divided by it.
-  if lease.yearly_rent == 0 and lease.has_own_rents() { fail :no_rent_to_divide }
+  if lease.yearly_rent == 0 and rent.has_own_rents(lease) { fail :no_rent_to_divide }
 }

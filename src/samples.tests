@@ -2,11 +2,10 @@
 import time { Date }
 import ./amounts { Money }
 import ./crops { Harvest, StandingCrop, UnharvestedCrop }
-import ./field_rents { YearlyRent }
-import ./rent { Prepayment }
+import ./rent { YearlyRent }
 import ./rotation { Promise, Rule }
 import ./settlement
-import ./tenancy { Field, Tenancy }
+import ./tenancy { Field, Prepayment, Tenancy }
 import ./treatments { BenefitTable, Step, Treatment }
 
 pub fn day(text: Str) -> Date { Date.read(text) else panic("a test's date is valid") }

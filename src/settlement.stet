@@ -7,12 +7,12 @@ import time { Date }
 import ./amounts { Balance, Money, Portion, TooLarge }
 import ./checks
 import ./crops { CropItem, Harvest }
-import ./field_rents { RentRates, YearlyRent }
 import ./land { Division }
 import ./names
 import ./problems { Problem }
-import ./rent { PrepaidRent }
+import ./rent { PrepaidRent, RentRates, Rents, YearlyRent }
 import ./rotation { Breach, Cropping, GrownCrop, Promise }
+import ./rules/rent_rules
 import ./rules/tenancy_rules { can_settle, can_value, has_sound_promises, makes_sense }
 import ./tenancy { Field, Tenancy }
 import ./treatments { BenefitTable, History, Step, Treatment, TreatmentItem }
@@ -94,99 +94,8 @@ fn work_out(lease: Tenancy) -> Settlement fails TooLarge {
       and every i, field in lease.fields { result.fields[i].name == field.name }
   }
 
-  // The tenant never gets back more rent than was prepaid, and pays none if no land is left.
   claim if succeeds {
-    result.fields.sum(field => field.rent_refund) <= lease.prepaid_rent.sum(paid => paid.amount)
-  }
-
-  claim if succeeds and result.hectares.retained == 0 { result.yearly_rent.after == 0 }
-
-  // The yearly rent falls by the fall in each fixed rent, and that in the shared rent.
-  claim if succeeds {
-    result.yearly_rent.reduction.units == field_rents.farm_fall(lease)
-  }
-
-  // If no field has a rent of its own, that's in proportion to the area, to the nearest cent.
-  claim if succeeds and lease.goes_by_area() {
-    amounts.is_nearest(
-      lease.yearly_rent.units - result.yearly_rent.after.units,
-      lease.yearly_rent.units * result.hectares.surrendered.units,
-      result.hectares.original.units,
-    )
-  }
-
-  claim if succeeds {
-    result.yearly_rent.before == lease.yearly_rent
-      and result.yearly_rent.reduction + result.yearly_rent.after == lease.yearly_rent
-  }
-
-  // Each field has the rent that the rule gives it, and the fields' rents add up to the farm's.
-  claim if succeeds {
-    every i, field in lease.fields { result.fields[i].yearly_rent.is_rent_of(field, lease) }
-  }
-
-  claim if succeeds {
-    result.yearly_rent.before == result.fields.sum(field => field.yearly_rent.before)
-      and result.yearly_rent.reduction == result.fields.sum(field => field.yearly_rent.reduction)
-      and result.yearly_rent.after == result.fields.sum(field => field.yearly_rent.after)
-  }
-
-  // Kept land loses no rent, and land that's gone keeps none. A kept fixed rent stays as agreed.
-  claim if succeeds {
-    every i, field in lease.fields { result.fields[i].yearly_rent.follows_the_land(field) }
-  }
-
-  claim if succeeds { field_rents.are_rates_of(result.rent_rates, lease) }
-
-  // What isn't refunded of the unused rent is carried forward.
-  claim if succeeds {
-    result.prepaid_rent.unused.units
-        == lease.prepaid_rent.sum(paid => paid.cents_unused(lease.taken_back_on))
-      and result.prepaid_rent.refunded + result.prepaid_rent.carried_forward
-        == result.prepaid_rent.unused
-  }
-
-  // The fields' refunds add up to the whole.
-  claim if succeeds {
-    result.fields.sum(field => field.rent_refund) == result.prepaid_rent.refunded
-  }
-
-  // If no field has a rent of its own, the refund goes by area, and each field's is within a cent
-  // of its share.
-  claim if succeeds and lease.goes_by_area() {
-    result.hectares.is_surrendered_share(
-      result.prepaid_rent.refunded,
-      of: result.prepaid_rent.unused,
-    )
-  }
-
-  claim if succeeds and lease.goes_by_area() {
-    every i, field in lease.fields {
-      amounts.is_fair_share(
-        result.fields[i].rent_refund,
-        result.prepaid_rent.refunded.units,
-        field.surrendered.units,
-        result.hectares.surrendered.units,
-      )
-    }
-  }
-
-  // Otherwise both go by the fall in rent, so land whose rent doesn't fall gets nothing.
-  claim if succeeds and not lease.goes_by_area() {
-    amounts.is_nearest(
-      result.prepaid_rent.refunded.units,
-      result.prepaid_rent.unused.units * result.yearly_rent.reduction.units,
-      lease.yearly_rent.units,
-    )
-  }
-
-  claim if succeeds and not lease.goes_by_area() {
-    every field in result.fields {
-      amounts.is_fair_share(
-        field.rent_refund, result.prepaid_rent.refunded.units, field.yearly_rent.reduction.units,
-        result.yearly_rent.reduction.units,
-      )
-    }
+    rent_rules.are_rents_of(rents_in(result), lease, result.hectares)
   }
 
   // Nobody pays or is paid for a field that the tenant keeps whole.
@@ -210,73 +119,11 @@ fn work_out(lease: Tenancy) -> Settlement fails TooLarge {
   }
 
   farm = land.combined(lease.fields.map(field => field.division()))
-  prove farm.original == lease.fields.sum(field => field.hectares)
-  prove farm.surrendered == lease.fields.sum(field => field.surrendered)
-
-  rents = field_rents.by_field(lease)
-  yearly_rent = field_rents.combined(rents)
-  prove yearly_rent.before == lease.yearly_rent
-  prove yearly_rent.reduction.units == field_rents.farm_fall(lease)
-  prove yearly_rent.reduction + yearly_rent.after == lease.yearly_rent
-  prove if lease.goes_by_area() {
-    amounts.is_nearest(
-      yearly_rent.reduction.units,
-      lease.yearly_rent.units * farm.surrendered.units,
-      farm.original.units,
-    )
-  } by {
-    field_rents.falls_by_area(lease, farm)
-  }
-
-  prove if farm.retained == 0 {
-    every field in lease.fields { field.surrendered == field.hectares }
-  }
-
-  prove if farm.retained == 0 {
-    every part in rents { part.after == 0 }
-  }
-
-  prove if farm.retained == 0 { yearly_rent.after == 0 }
-
-  loss = if lease.has_own_rents() {
-    Loss.of_rent(rents, yearly_rent)
-  } else {
-    Loss.of_area(lease.fields, farm)
-  }
-
-  prepaid_rent = rent.prepaid(lease.prepaid_rent, lease.taken_back_on, loss.total, loss.out_of)
-  refunds = amounts.split(prepaid_rent.refunded, loss.by_field, loss.total)
-
-  prove every i, field in lease.fields {
-    if field.surrendered == 0 { loss.by_field[i] == 0 and refunds[i] == 0 }
-  }
-
-  var fields = List<FieldSettlement>()
-  for i, field in lease.fields {
-    invariant fields.size == i
-    invariant every k in 0..i { fields[k].pays_for_treatments(lease, lease.fields[k]) }
-    invariant fields.sum(done => done.rent_refund) == refunds[..i].sum()
-    invariant every k in 0..i { fields[k].rent_refund == refunds[k] }
-    invariant every k in 0..i { fields[k].yearly_rent == rents[k] }
-    invariant fields.sum(done => done.yearly_rent.before) == rents[..i].sum(done => done.before)
-    invariant fields.sum(done => done.yearly_rent.reduction)
-      == rents[..i].sum(done => done.reduction)
-    invariant fields.sum(done => done.yearly_rent.after) == rents[..i].sum(done => done.after)
-    invariant every k in 0..i {
-      fields[k].name == lease.fields[k].name
-        and fields[k].hectares.original == lease.fields[k].hectares
-        and fields[k].hectares.surrendered == lease.fields[k].surrendered
-    }
-
-    invariant every k in 0..i {
-      if lease.fields[k].surrendered == 0 {
-        fields[k].totals.credits == 0 and fields[k].totals.deductions == 0
-      }
-    }
-
-    fields.push(settle_field(lease, field, rents[i], refunds[i]))
-  }
-
+  rents = rent.rents_for(lease, farm)
+  fields = List.filled_by(
+    lease.fields.size,
+    i => settle_field(lease, lease.fields[i], rents.by_field[i], rents.refunds[i]),
+  )
   totals = Totals.of(
     credits: fields.map(field => field.totals.credits),
     deductions: fields.map(field => field.totals.deductions),
@@ -286,24 +133,21 @@ fn work_out(lease: Tenancy) -> Settlement fails TooLarge {
     taken_back_on: lease.taken_back_on,
     fields,
     hectares: farm,
-    prepaid_rent,
-    yearly_rent,
-    rent_rates: field_rents.rates(lease),
+    prepaid_rent: rents.prepaid,
+    yearly_rent: rents.yearly,
+    rent_rates: rents.rates,
     totals,
   }
 }
 
-// What a refund goes by: how much each field lost, and the farm, out of all that it had.
-data Loss { by_field: List<Portion>, total: Int, out_of: Int }
-
-fn Loss.of_rent(fields: [YearlyRent], farm: YearlyRent) -> Loss {
-  by_field = fields.map(field => Portion(field.reduction.units))
-  Loss { by_field, total: farm.reduction.units, out_of: farm.before.units }
-}
-
-fn Loss.of_area(fields: [Field], farm: Division) -> Loss {
-  by_field = fields.map(field => Portion(field.surrendered.units))
-  Loss { by_field, total: farm.surrendered.units, out_of: farm.original.units }
+spec fn rents_in(settled: Settlement) -> Rents {
+  Rents {
+    yearly: settled.yearly_rent,
+    by_field: settled.fields.map(field => field.yearly_rent),
+    rates: settled.rent_rates,
+    prepaid: settled.prepaid_rent,
+    refunds: settled.fields.map(field => field.rent_refund),
+  }
 }
 
 internal spec fn FieldSettlement.adds_up(self) -> Bool {

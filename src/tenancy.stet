@@ -5,7 +5,6 @@ import ./amounts { Hectares, Money, Portion, TooLarge }
 import ./crops { Harvest, StandingCrop, UnharvestedCrop }
 import ./land { Division }
 import ./names { Name }
-import ./rent { Prepayment }
 import ./rotation { Crops, Promise }
 import ./treatments { BenefitTable, Consent, Treatment }
 
@@ -34,52 +33,6 @@ pub data Field is Json {
   treatments: List<Treatment> = [],
 }
 
-// What the fixed rents leave of the yearly rent.
-internal spec fn Tenancy.shared_cents(self) -> Int {
-  @yearly_rent.units - @fields.sum(field => field.fixed_rent?.units else 0)
-}
-
-// What each of the field's square meters counts for in the shared rent.
-internal spec fn Field.weight(self) -> Int {
-  if @fixed_rent is not none { return 0 }
-  @rent_per_hectare?.units else 1
-}
-
-internal spec fn Tenancy.goes_by_area(self) -> Bool {
-  @fields.all(field => field.fixed_rent is none and field.rent_per_hectare is none)
-}
-
-internal fn Tenancy.fixed_rents(self) -> Money fails TooLarge {
-  claim if succeeds { result.units == @yearly_rent.units - @shared_cents() }
-  claim if fails { @shared_cents() < 0 }
-
-  amounts.total(@fields.map(field => field.fixed_rent else 0))
-}
-
-internal fn Tenancy.has_own_rents(self) -> Bool {
-  claim result == not @goes_by_area()
-
-  @fields.any(field => field.has_own_rent())
-}
-
-internal fn Field.has_own_rent(self) -> Bool {
-  @fixed_rent is not none or @rent_per_hectare is not none
-}
-
-internal fn Tenancy.has_rates(self) -> Bool {
-  @fields.any(field => field.rent_per_hectare is not none)
-}
-
-// Returns what this much of the field counts for in the shared rent. Either every field that shares
-// it has a rate or none does, so an area is never weighed against an area times a rate.
-internal fn Field.portion_of(self, area: Hectares) -> Portion {
-  claim result == area.units * @weight()
-
-  if @fixed_rent is not none { return 0 }
-  rate = @rent_per_hectare else return area.units
-  i128(area.units) * rate.units
-}
-
 internal spec fn Field.has_sound_areas(self) -> Bool { @hectares > 0 and @surrendered <= @hectares }
 
 internal fn Field.division(self) -> Division {
@@ -87,3 +40,7 @@ internal fn Field.division(self) -> Division {
 
   Division.of(@hectares, @surrendered) else never
 }
+
+// Rent that was paid for all the land, for a period that includes both of these days.
+pub data Prepayment is Json { first_day: Date, last_day: Date, amount: Money }
+  where first_day <= last_day, "last_day is before first_day"

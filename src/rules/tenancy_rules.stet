@@ -3,6 +3,7 @@ import ../names
 import ../rotation { Promise }
 import ../tenancy { Field, Tenancy }
 import ../treatments { Consent, Treatment }
+import ./rent_rules { goes_by_area, shared_cents, weight }
 
 pub spec fn makes_sense(lease: Tenancy) -> Bool {
   lease.first_day <= lease.taken_back_on <= lease.last_day
@@ -85,7 +86,7 @@ pub spec fn has_sound_rents(lease: Tenancy) -> Bool {
       or lease.fields.all(
         field => field.rent_per_hectare is not none or field.fixed_rent is not none
       ))
-    and lease.shared_cents() >= 0
-    and (lease.shared_cents() == 0 or lease.fields.any(field => field.weight() > 0))
-    and (lease.yearly_rent > 0 or lease.goes_by_area())
+    and shared_cents(lease) >= 0
+    and (shared_cents(lease) == 0 or lease.fields.any(field => weight(field) > 0))
+    and (lease.yearly_rent > 0 or goes_by_area(lease))
 }

@@ -1,0 +1,211 @@
+// The rules for rent. rent.stet is proved to follow them.
+import time { Date }
+import ../amounts { is_fair_share, is_nearest, nearest }
+import ../land { Division }
+import ../rent { RentRates, Rents, YearlyRent }
+import ../tenancy { Field, Prepayment, Tenancy }
+import ./land_rules { is_land_of }
+import ./tenancy_rules { has_sound_rents }
+
+// `farm` is all of the tenancy's land.
+pub spec fn are_rents_of(rents: Rents, lease: Tenancy, farm: Division) -> Bool {
+  is_farms_rent(rents.yearly, lease, farm)
+    and are_fields_rents(rents, lease)
+    and are_rates_of(rents.rates, lease)
+    and accounts_for_prepaid_rent(rents, lease)
+    and if goes_by_area(lease) {
+      refunds_by_area(rents, lease, farm)
+    } else {
+      refunds_by_rent(rents, lease)
+    }
+}
+
+// The yearly rent falls by the fall in each fixed rent, and that in the shared rent. If no field
+// has a rent of its own, that's in proportion to the area, to the nearest cent. The tenant pays no
+// rent if no land is left.
+pub spec fn is_farms_rent(rent: YearlyRent, lease: Tenancy, farm: Division) -> Bool {
+  rent.before == lease.yearly_rent
+    and rent.reduction + rent.after == lease.yearly_rent
+    and rent.reduction.units == farm_fall(lease)
+    and (not goes_by_area(lease)
+      or farm.is_surrendered_share(rent.reduction, of: lease.yearly_rent))
+    and (farm.retained > 0 or rent.after == 0)
+}
+
+// Each field has the rent that the rule gives it, and the fields' rents add up to the farm's.
+spec fn are_fields_rents(rents: Rents, lease: Tenancy) -> Bool {
+  rents.yearly.before == rents.by_field.sum(rent => rent.before)
+    and rents.yearly.reduction == rents.by_field.sum(rent => rent.reduction)
+    and rents.yearly.after == rents.by_field.sum(rent => rent.after)
+    and rents.by_field.size == lease.fields.size
+    and every i, field in lease.fields {
+      is_rent_of(rents.by_field[i], field, lease) and follows_the_land(rents.by_field[i], field)
+    }
+}
+
+// What isn't refunded of the unused rent is carried forward. The fields' refunds add up to the
+// whole, and the tenant never gets back more rent than was prepaid.
+spec fn accounts_for_prepaid_rent(rents: Rents, lease: Tenancy) -> Bool {
+  prepaid = rents.prepaid
+  prepaid.unused.units == lease.prepaid_rent.sum(paid => cents_unused(paid, lease.taken_back_on))
+    and prepaid.refunded + prepaid.carried_forward == prepaid.unused
+    and rents.refunds.sum() == prepaid.refunded
+    and rents.refunds.sum() <= lease.prepaid_rent.sum(paid => paid.amount)
+}
+
+// The refund is the surrendered land's share, and each field's is within a cent of its own share.
+spec fn refunds_by_area(rents: Rents, lease: Tenancy, farm: Division) -> Bool {
+  refunded = rents.prepaid.refunded
+  farm.is_surrendered_share(refunded, of: rents.prepaid.unused)
+    and rents.refunds.size == lease.fields.size
+    and every i, field in lease.fields {
+      is_fair_share(
+        rents.refunds[i],
+        refunded.units,
+        field.surrendered.units,
+        farm.surrendered.units,
+      )
+    }
+}
+
+// Both go by the fall in rent, so land whose rent doesn't fall gets nothing.
+spec fn refunds_by_rent(rents: Rents, lease: Tenancy) -> Bool {
+  refunded = rents.prepaid.refunded
+  fall = rents.yearly.reduction
+  is_nearest(refunded.units, rents.prepaid.unused.units * fall.units, lease.yearly_rent.units)
+    and rents.refunds.size == rents.by_field.size
+    and every i, rent in rents.by_field {
+      is_fair_share(rents.refunds[i], refunded.units, rent.reduction.units, fall.units)
+    }
+}
+
+// What's unused of a prepayment goes by the days that are left, out of those paid for.
+pub spec fn cents_unused(payment: Prepayment, day: Date) -> Int {
+  if day > payment.last_day { return 0 }
+  if day <= payment.first_day { return payment.amount.units }
+
+  days_left = time.days_between(day, payment.last_day) + 1
+  nearest(
+    payment.amount.units * days_left,
+    time.days_between(payment.first_day, payment.last_day) + 1,
+  )
+}
+
+pub spec fn goes_by_area(lease: Tenancy) -> Bool {
+  lease.fields.all(field => field.fixed_rent is none and field.rent_per_hectare is none)
+}
+
+// A fixed rent falls by itself. Any other field has its share of the fall in the shared rent, and
+// of what's left of it.
+pub spec fn is_rent_of(rent: YearlyRent, field: Field, lease: Tenancy) -> Bool {
+  opaque
+  fall = shared_fall(lease)
+  rent.before == rent.reduction + rent.after
+    and if field.fixed_rent is some(fixed) {
+      rent.before == fixed and rent.reduction.units == fixed_fall(field)
+    } else {
+      is_fair_share(rent.reduction, fall, lost_by(field), all_lost(lease))
+        and is_fair_share(rent.after, shared_cents(lease) - fall, kept_by(field), all_kept(lease))
+    }
+}
+
+// No rent comes off a field that's kept whole, or stays on one that's gone, and a fixed rent that's
+// kept whole stays exactly as agreed, whatever other land goes.
+pub spec fn follows_the_land(rent: YearlyRent, field: Field) -> Bool {
+  agreed = field.fixed_rent else rent.before
+  rent.before == agreed
+    and (field.surrendered > 0 or rent.reduction == 0 and rent.after == agreed)
+    and (field.surrendered < field.hectares or rent.after == 0)
+}
+
+pub spec fn farm_fall(lease: Tenancy) -> Int {
+  opaque
+  lease.fields.sum(field => fixed_fall(field)) + shared_fall(lease)
+}
+
+// A fixed rent falls in proportion to its own field's area.
+pub spec fn fixed_fall(field: Field) -> Int {
+  fixed = field.fixed_rent else return 0
+  nearest(fixed.units * field.surrendered.units, field.hectares.units)
+}
+
+// The shared rent falls by the part that the surrendered land carries.
+pub spec fn shared_fall(lease: Tenancy) -> Int {
+  nearest(shared_cents(lease) * all_lost(lease), all_lost(lease) + all_kept(lease))
+}
+
+// What the fixed rents leave of the yearly rent.
+pub spec fn shared_cents(lease: Tenancy) -> Int {
+  lease.yearly_rent.units - lease.fields.sum(field => field.fixed_rent?.units else 0)
+}
+
+// What each of the field's square meters counts for in the shared rent.
+pub spec fn weight(field: Field) -> Int {
+  if field.fixed_rent is not none { return 0 }
+  field.rent_per_hectare?.units else 1
+}
+
+pub spec fn lost_by(field: Field) -> Int { field.surrendered.units * weight(field) }
+
+pub spec fn kept_by(field: Field) -> Int {
+  (field.hectares.units - field.surrendered.units) * weight(field)
+}
+
+pub spec fn all_lost(lease: Tenancy) -> Int { lease.fields.sum(field => lost_by(field)) }
+
+pub spec fn all_kept(lease: Tenancy) -> Int { lease.fields.sum(field => kept_by(field)) }
+
+// The rates' total and the shared rent are shown just if some field has a rate.
+pub spec fn are_rates_of(shown: RentRates?, lease: Tenancy) -> Bool {
+  opaque
+  exact = lease.fields.sum(field => field.hectares.units * (field.rent_per_hectare?.units else 0))
+  rates = shown else return lease.fields.all(field => field.rent_per_hectare is none)
+  lease.fields.any(field => field.rent_per_hectare is not none)
+    and is_nearest(rates.total.units, exact, amounts.square_meters_per_hectare)
+    and rates.shared.units == shared_cents(lease)
+}
+
+// The rents that `by_field` gives come to the farm's.
+pub proof fn fields_make_farms_rent(
+  lease: Tenancy,
+  farm: Division,
+  fields: [YearlyRent],
+  rent: YearlyRent,
+) {
+  require is_land_of(farm, lease) and lease.fields.all(field => field.has_sound_areas())
+  require fields.size == lease.fields.size
+  require every i, field in lease.fields { follows_the_land(fields[i], field) }
+  require rent.before == lease.yearly_rent and rent.reduction + rent.after == lease.yearly_rent
+  require rent.reduction.units == farm_fall(lease) and rent.after == fields.sum(part => part.after)
+
+  claim is_farms_rent(rent, lease, farm)
+
+  if goes_by_area(lease) { falls_by_area(lease, farm) }
+  if farm.retained == 0 {
+    prove every field in lease.fields { field.surrendered == field.hectares }
+    prove every part in fields { part.after == 0 }
+  }
+}
+
+// If no field has a rent of its own, the farm's rent falls in proportion to its area.
+proof fn falls_by_area(lease: Tenancy, farm: Division) {
+  require goes_by_area(lease) and is_land_of(farm, lease)
+
+  claim is_nearest(
+    farm_fall(lease),
+    lease.yearly_rent.units * farm.surrendered.units,
+    farm.original.units,
+  )
+
+  prove every field in lease.fields { weight(field) == 1 and fixed_fall(field) == 0 }
+  prove shared_cents(lease) == lease.yearly_rent.units
+
+  prove all_lost(lease) == farm.surrendered.units
+  prove all_kept(lease) == farm.retained.units
+}
+
+pub proof fn shared_rent_is_carried(lease: Tenancy) {
+  require has_sound_rents(lease) and lease.fields.all(field => field.has_sound_areas())
+
+  claim shared_cents(lease) == 0 or all_lost(lease) + all_kept(lease) > 0
+}
