@@ -8,6 +8,7 @@ import ./src/land
 import ./src/names
 import ./src/problems
 import ./src/rent
+import ./src/results
 import ./src/rotation
 import ./src/settlement
 import ./src/statement
@@ -16,7 +17,7 @@ import ./src/treatments
 
 // Works out what's owed for each field, and the rent for the land that's left.
 pub fn settle(lease: Tenancy) -> Settlement fails Problem | TooLarge {
-  // The rules that are proved in src/settlement.stet hold here too.
+  // The rules that are claimed in src/settlement.stet and src/rules/ hold here too.
   claim never panics
   claim (fails Problem) == (settlement.settle(lease) fails Problem)
   claim if succeeds {
@@ -48,9 +49,9 @@ pub type Limit = rotation.Limit
 pub type Season = rotation.Season
 
 // What `settle` returns.
-pub type Settlement = settlement.Settlement
-pub type FieldSettlement = settlement.FieldSettlement
-pub type Totals = settlement.Totals
+pub type Settlement = results.Settlement
+pub type FieldSettlement = results.FieldSettlement
+pub type Totals = results.Totals
 pub type Division = land.Division
 pub type CropItem = crops.CropItem
 pub type TreatmentItem = treatments.TreatmentItem

@@ -1,4 +1,7 @@
 // Works out each field's yearly rent, how far it falls, and the refund of what was prepaid.
+
+must only panic explicitly
+
 import json { Json }
 import time { Date }
 import ./amounts { Balance, Hectares, Money, Portion, TooLarge, is_fair_share, is_nearest }

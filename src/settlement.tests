@@ -1,10 +1,11 @@
 // How a settlement's items add up, and the largest ones that fit.
-import ./amounts { Area }
+import ./amounts { Area, Balance }
 import ./crops { StandingCrop }
 import ./rotation { Limit, Promise, Season }
 import ./samples {
   day, harvest, home_field, lease_of, paid, promise, standing, top_field, treatment,
 }
+import ./tenancy { Field }
 
 test "areas that are too large to add up are refused" {
   vast = Field { name: "Vast", hectares: Area.units(Int.max_value()) }

@@ -2,7 +2,7 @@
 import unicode
 import ./amounts { Balance, Hectares, money }
 import ./land { Division }
-import ./settlement { FieldSettlement, Settlement }
+import ./results { FieldSettlement, Settlement }
 import ./treatments { TreatmentItem }
 
 type Row = List<Text>

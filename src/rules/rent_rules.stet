@@ -3,9 +3,27 @@ import time { Date }
 import ../amounts { is_fair_share, is_nearest, nearest }
 import ../land { Division }
 import ../rent { RentRates, Rents, YearlyRent }
+import ../results { Settlement }
+import ../rotation { Breach }
+import ../settlement { settle }
 import ../tenancy { Field, Prepayment, Tenancy }
 import ./land_rules { is_land_of }
-import ./tenancy_rules { has_sound_rents }
+import ./promise_rules { are_breaches_of }
+import ./tenancy_rules { has_sound_promises, has_sound_rents }
+
+pub spec fn hold(settled: Settlement, lease: Tenancy) -> Bool {
+  are_rents_of(rents_in(settled), lease, settled.hectares)
+}
+
+spec fn rents_in(settled: Settlement) -> Rents {
+  Rents {
+    yearly: settled.yearly_rent,
+    by_field: settled.fields.map(field => field.yearly_rent),
+    rates: settled.rent_rates,
+    prepaid: settled.prepaid_rent,
+    refunds: settled.fields.map(field => field.rent_refund),
+  }
+}
 
 // `farm` is all of the tenancy's land.
 pub spec fn are_rents_of(rents: Rents, lease: Tenancy, farm: Division) -> Bool {
@@ -208,4 +226,59 @@ pub proof fn shared_rent_is_carried(lease: Tenancy) {
   require has_sound_rents(lease) and lease.fields.all(field => field.has_sound_areas())
 
   claim shared_cents(lease) == 0 or all_lost(lease) + all_kept(lease) > 0
+}
+
+// However the rent is divided among the fields, each has the same crop, treatments and deductions.
+pub proof fn own_rents_change_no_other_item(one: Tenancy, other: Tenancy, i: Int) {
+  require differ_only_in_rent(one, other, i)
+
+  claim if settle(one) returns first and settle(other) returns second {
+    first.fields[i].standing_crop == second.fields[i].standing_crop
+  }
+
+  claim if settle(one) returns first and settle(other) returns second {
+    every j in 0..one.fields[i].treatments.size {
+      first.fields[i].treatments[j].value == second.fields[i].treatments[j].value
+    }
+  }
+
+  // The two can be swapped, so neither has a breach that the other lacks.
+  claim if settle(one) returns first and settle(other) returns second {
+    every breach in first.fields[i].breaches { second.fields[i].breaches.has(breach) }
+  }
+
+  if settle(one) returns first and settle(other) returns second {
+    same_field_has_same_breaches(first.fields[i].breaches, second.fields[i].breaches, one, other, i)
+  }
+}
+
+// The terms are the same, and so is the field at `i`, apart from its rent. The others may differ.
+pub spec fn differ_only_in_rent(one: Tenancy, other: Tenancy, i: Int) -> Bool {
+  field = one.fields.get(i) else return false
+  twin = other.fields.get(i) else return false
+  identical(other, Tenancy { ..one, fields: other.fields })
+    and twin
+      == Field { ..field, fixed_rent: twin.fixed_rent, rent_per_hectare: twin.rent_per_hectare }
+}
+
+proof fn same_field_has_same_breaches(
+  first: [Breach],
+  second: [Breach],
+  one: Tenancy,
+  other: Tenancy,
+  i: Int,
+) {
+  require differ_only_in_rent(one, other, i) and has_sound_promises(one)
+
+  require are_breaches_of(first, one, one.fields[i])
+    and are_breaches_of(second, other, other.fields[i])
+
+  claim every breach in first { second.has(breach) }
+
+  // A breach names its promise, and that name gives just one rate.
+  prove every a in one.promises {
+    every b in one.promises {
+      if a.name == b.name { a.deduction_per_hectare == b.deduction_per_hectare }
+    }
+  }
 }
