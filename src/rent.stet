@@ -44,6 +44,9 @@ pub fn rents_for(lease: Tenancy, farm: Division) -> Rents fails TooLarge {
   proved require makes_sense(lease) and is_land_of(farm, lease)
 
   claim if succeeds { are_rents_of(result, lease, farm) }
+  claim if succeeds {
+    every i, field in lease.fields { field.surrendered > 0 or result.refunds[i] == 0 }
+  }
 
   fields = by_field(lease)
   yearly = combined(fields)

@@ -8,7 +8,7 @@ import ./field_settlement { settle_field }
 import ./land
 import ./problems { Problem }
 import ./rent
-import ./results { Settlement, Totals }
+import ./results { FieldSettlement, Settlement, Totals }
 import ./rules/crop_rules
 import ./rules/land_rules
 import ./rules/promise_rules
@@ -51,10 +51,15 @@ fn work_out(lease: Tenancy) -> Settlement fails TooLarge {
 
   farm = land.combined(lease.fields.map(field => field.division()))
   rents = rent.rents_for(lease, farm)
-  fields = List.filled_by(
-    lease.fields.size,
-    i => settle_field(lease, lease.fields[i], rents.by_field[i], rents.refunds[i]),
-  )
+  var fields = List<FieldSettlement>()
+  for i, field in lease.fields {
+    fields.push(settle_field(lease, field, rents.by_field[i], rents.refunds[i]))
+  }
+
+  // The claims about rent are about the same lists, once each field has its item of them.
+  prove fields.map(field => field.yearly_rent) == rents.by_field
+  prove fields.map(field => field.rent_refund) == rents.refunds
+
   totals = Totals.of(
     credits: fields.map(field => field.totals.credits),
     deductions: fields.map(field => field.totals.deductions),
