@@ -1,7 +1,7 @@
 // Checks that a tenancy makes sense as a whole. The checks are here in the order that they're made,
 // which decides the problem that a refusal names.
 import time { Date }
-import ./crops { StandingCrop }
+import ./crops
 import ./names
 import ./problems { FieldProblem, Problem }
 import ./rent
@@ -10,7 +10,7 @@ import ./rules/tenancy_rules {
   names_only_agreed_crops,
 }
 import ./tenancy { Field, Tenancy }
-import ./treatments { Treatment }
+import ./treatments
 
 // Fails with the first problem that it finds.
 pub fn validate(lease: Tenancy) fails Problem {

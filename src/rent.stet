@@ -39,11 +39,19 @@ pub data Rents {
   refunds: List<Money>,
 }
 
+// The refund goes by the fall in rent if any field has a rent of its own, and otherwise by area.
 // `farm` is all of the tenancy's land.
 pub fn rents_for(lease: Tenancy, farm: Division) -> Rents fails TooLarge {
   proved require makes_sense(lease) and is_land_of(farm, lease)
 
   claim if succeeds { are_rents_of(result, lease, farm) }
+  claim if succeeds {
+    result.yearly.before == result.by_field.sum(rent => rent.before)
+      and result.yearly.reduction == result.by_field.sum(rent => rent.reduction)
+      and result.yearly.after == result.by_field.sum(rent => rent.after)
+      and result.prepaid.refunded == result.refunds.sum()
+  }
+
   claim if succeeds {
     every i, field in lease.fields { field.surrendered > 0 or result.refunds[i] == 0 }
   }

@@ -56,9 +56,7 @@ fn work_out(lease: Tenancy) -> Settlement fails TooLarge {
     fields.push(settle_field(lease, field, rents.by_field[i], rents.refunds[i]))
   }
 
-  // The claims about rent are about the same lists, once each field has its item of them.
-  prove fields.map(field => field.yearly_rent) == rents.by_field
-  prove fields.map(field => field.rent_refund) == rents.refunds
+  proof rent_rules.fields_carry_the_rents(fields, rents)
 
   totals = Totals.of(
     credits: fields.map(field => field.totals.credits),

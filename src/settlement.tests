@@ -1,10 +1,8 @@
 // How a settlement's items add up, and the largest ones that fit.
 import ./amounts { Area, Balance }
 import ./crops { StandingCrop }
-import ./rotation { Limit, Promise, Season }
-import ./samples {
-  day, harvest, home_field, lease_of, paid, promise, standing, top_field, treatment,
-}
+import ./rotation { Promise, Season }
+import ./samples { lease_of, paid, promise, standing, top_field, treatment }
 import ./tenancy { Field }
 
 test "areas that are too large to add up are refused" {

@@ -1,12 +1,12 @@
 // What the leasing agent supplies. checks.stet decides whether it makes sense as a whole.
 import json { Json }
 import time { Date }
-import ./amounts { Hectares, Money, Portion, TooLarge }
+import ./amounts { Hectares, Money }
 import ./crops { Harvest, StandingCrop, UnharvestedCrop }
 import ./land { Division }
 import ./names { Name }
 import ./rotation { Crops, Promise }
-import ./treatments { BenefitTable, Consent, Treatment }
+import ./treatments { BenefitTable, Treatment }
 
 pub data Tenancy is Json {
   first_day: Date,
@@ -19,6 +19,10 @@ pub data Tenancy is Json {
   promises: List<Promise> = [],
   fields: List<Field>,
 }
+
+// Rent that was paid for all the land, for a period that includes both of these days.
+pub data Prepayment is Json { first_day: Date, last_day: Date, amount: Money }
+  where first_day <= last_day, "last_day is before first_day"
 
 // Its crops and treatments are taken to cover it evenly, and every part to be worth the same.
 pub data Field is Json {
@@ -40,7 +44,3 @@ internal fn Field.division(self) -> Division {
 
   Division.of(@hectares, @surrendered) else never
 }
-
-// Rent that was paid for all the land, for a period that includes both of these days.
-pub data Prepayment is Json { first_day: Date, last_day: Date, amount: Money }
-  where first_day <= last_day, "last_day is before first_day"

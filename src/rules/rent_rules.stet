@@ -3,7 +3,7 @@ import time { Date }
 import ../amounts { is_fair_share, is_nearest, nearest }
 import ../land { Division }
 import ../rent { RentRates, Rents, YearlyRent }
-import ../results { Settlement }
+import ../results { FieldSettlement, Settlement }
 import ../rotation { Breach }
 import ../settlement { settle }
 import ../tenancy { Field, Prepayment, Tenancy }
@@ -12,7 +12,15 @@ import ./promise_rules { are_breaches_of }
 import ./tenancy_rules { has_sound_promises, has_sound_rents }
 
 pub spec fn hold(settled: Settlement, lease: Tenancy) -> Bool {
-  are_rents_of(rents_in(settled), lease, settled.hectares)
+  are_rents_of(rents_in(settled), lease, settled.hectares) and rents_add_up(settled)
+}
+
+// The fields' rents and refunds add up exactly to the farm's.
+spec fn rents_add_up(settled: Settlement) -> Bool {
+  settled.yearly_rent.before == settled.fields.sum(field => field.yearly_rent.before)
+    and settled.yearly_rent.reduction == settled.fields.sum(field => field.yearly_rent.reduction)
+    and settled.yearly_rent.after == settled.fields.sum(field => field.yearly_rent.after)
+    and settled.prepaid_rent.refunded == settled.fields.sum(field => field.rent_refund)
 }
 
 spec fn rents_in(settled: Settlement) -> Rents {
@@ -50,25 +58,20 @@ pub spec fn is_farms_rent(rent: YearlyRent, lease: Tenancy, farm: Division) -> B
     and (farm.retained > 0 or rent.after == 0)
 }
 
-// Each field has the rent that the rule gives it, and the fields' rents add up to the farm's.
+// Each field has the rent that the rule gives it.
 spec fn are_fields_rents(rents: Rents, lease: Tenancy) -> Bool {
-  rents.yearly.before == rents.by_field.sum(rent => rent.before)
-    and rents.yearly.reduction == rents.by_field.sum(rent => rent.reduction)
-    and rents.yearly.after == rents.by_field.sum(rent => rent.after)
-    and rents.by_field.size == lease.fields.size
-    and every i, field in lease.fields {
-      is_rent_of(rents.by_field[i], field, lease) and follows_the_land(rents.by_field[i], field)
-    }
+  rents.by_field.size == lease.fields.size and every i, field in lease.fields {
+    is_rent_of(rents.by_field[i], field, lease) and follows_the_land(rents.by_field[i], field)
+  }
 }
 
-// What isn't refunded of the unused rent is carried forward. The fields' refunds add up to the
-// whole, and the tenant never gets back more rent than was prepaid.
+// What isn't refunded of the unused rent is carried forward. The tenant never gets back more rent
+// than was prepaid.
 spec fn accounts_for_prepaid_rent(rents: Rents, lease: Tenancy) -> Bool {
   prepaid = rents.prepaid
   prepaid.unused.units == lease.prepaid_rent.sum(paid => cents_unused(paid, lease.taken_back_on))
     and prepaid.refunded + prepaid.carried_forward == prepaid.unused
-    and rents.refunds.sum() == prepaid.refunded
-    and rents.refunds.sum() <= lease.prepaid_rent.sum(paid => paid.amount)
+    and prepaid.refunded <= lease.prepaid_rent.sum(paid => paid.amount)
 }
 
 // The refund is the surrendered land's share, and each field's is within a cent of its own share.
@@ -181,6 +184,22 @@ pub spec fn are_rates_of(shown: RentRates?, lease: Tenancy) -> Bool {
   lease.fields.any(field => field.rent_per_hectare is not none)
     and is_nearest(rates.total.units, exact, amounts.square_meters_per_hectare)
     and rates.shared.units == shared_cents(lease)
+}
+
+// Once each field has its own rent and refund, what's true of those lists is true of the fields.
+pub proof fn fields_carry_the_rents(fields: [FieldSettlement], rents: Rents) {
+  require fields.size == rents.by_field.size and fields.size == rents.refunds.size
+  require every i, field in fields {
+    field.yearly_rent == rents.by_field[i] and field.rent_refund == rents.refunds[i]
+  }
+
+  claim fields.map(field => field.yearly_rent) == rents.by_field
+  claim fields.map(field => field.rent_refund) == rents.refunds
+  claim fields.sum(field => field.yearly_rent.before) == rents.by_field.sum(rent => rent.before)
+  claim fields.sum(field => field.yearly_rent.reduction)
+    == rents.by_field.sum(rent => rent.reduction)
+  claim fields.sum(field => field.yearly_rent.after) == rents.by_field.sum(rent => rent.after)
+  claim fields.sum(field => field.rent_refund) == rents.refunds.sum()
 }
 
 // The rents that `by_field` gives come to the farm's.
