@@ -33,7 +33,7 @@ pub data Breach is Json { promise: Text, year: Int, deduction: Money }
 
 // Any crop that counts for a promise: a harvest, an unharvested crop, or the standing crop on the
 // day that it's due. Unlike a Harvest, it says nothing about what uses up a treatment.
-pub data GrownCrop { crop: Name, date: Date }
+pub data GrownCrop { crop: Str, date: Date }
 
 // What was grown in a field, and when the tenant had it.
 pub data Cropping { grown_crops: [GrownCrop], lease_began_on: Date, taken_back_on: Date }

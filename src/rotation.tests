@@ -18,7 +18,9 @@ fn broken(rule: Rule, grown_crops: [GrownCrop], crops: [Name] = ["wheat", "barle
 
 fn grew(crop: Str, date: Str) -> GrownCrop { GrownCrop { crop, date: day(date) } }
 
-fn wheat_in(years: [Int]) -> List<GrownCrop> { years.map(year => grew("wheat", "{year}-08-01")) }
+fn wheat_in(years: [Int]) -> List<GrownCrop> {
+  years.map(year => GrownCrop { crop: "wheat", date: day("{year}-08-01") })
+}
 
 fn at_most(times: Int, in_years: Int) -> Rule { :at_most(Limit { times, in_years }) }
 
