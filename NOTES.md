@@ -27,17 +27,16 @@ These are the rules that neither SPEC.md nor README.md gives.
 - A field that's kept whole is in the JSON with its items at zero. The statement has one line for its area, and one for its rent.
 
 ### Treatments
-- A field's crops and treatments cover it evenly. If they don't, as with drains under only the part that's kept, the agent lists it as two fields.
 - A harvest on the day of a treatment doesn't use it up. Each later harvest does, even two in a year, or two of different crops on one day.
 - A standing crop never uses up a treatment that was applied on `taken_back_on`, whenever it's due.
 - A year is used up on each anniversary of the treatment. That of 29 February is 1 March in other years.
 - Under `harvest_or_year`, the two counts are never added, however the harvests fall: two harvests in the first year and none in the next two are 3 years. A tie is shown as `harvest`, unless both counts are 0.
-- A treatment that's listed twice is paid for twice. One from before the lease's first day is valued like any other, since the lease may be a renewal.
+- A treatment from before the lease's first day is valued like any other, since the lease may be a renewal.
 - Consent counts if it's given after the work, even after `taken_back_on`.
 
 ### Crops and promises
 - A standing crop may be due on `taken_back_on` or any later day. One that's due after the lease's last day is still paid for, and can break a promise.
-- For promises, a crop belongs to the calendar year of its date. A year with no harvest, unharvested crop or standing crop listed had no crop.
+- For promises, a harvest belongs to the calendar year of its date, whenever it was sown.
 - A repeated unharvested crop is accepted, and changes nothing.
 - Crops from before the lease are never charged, but they count toward an `at_most` limit, and keep a `grow_in` promise for the lease's first year.
 - A `grow_in` promise isn't broken if the land is taken back before its year is over.
