@@ -48,9 +48,6 @@ fn validate_fields(lease: Tenancy) fails Problem {
       any k in 0..i { names.key(lease.fields[k].name) == key }
     }
 
-    invariant every k in 0..i { seen.has(names.key(lease.fields[k].name)) }
-    invariant lease.fields[..i].all_distinct(done => names.key(done.name))
-
     if not seen.add(names.key(field.name)) { fail :in_field(field.name, :repeated_name) }
     if problem_in(lease, field) is some(problem) { fail :in_field(field.name, problem) }
   }

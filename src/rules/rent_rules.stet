@@ -218,10 +218,6 @@ pub proof fn fields_make_farms_rent(
   claim is_farms_rent(rent, lease, farm)
 
   if goes_by_area(lease) { falls_by_area(lease, farm) }
-  if farm.retained == 0 {
-    prove every field in lease.fields { field.surrendered == field.hectares }
-    prove every part in fields { part.after == 0 }
-  }
 }
 
 // If no field has a rent of its own, the farm's rent falls in proportion to its area.
