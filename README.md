@@ -160,7 +160,7 @@ The program knows only what the tenancy says, so it can't catch every mistake.
 
 ## What's proved
 
-The compiler proves these for every tenancy. The claims are in [src/rules/](src/rules), with a file for each subject.
+The compiler proves these for every tenancy. The rules that it proves are in [src/rules/](src/rules), with a file for each subject.
 
 `settle` never panics. It refuses every tenancy whose dates, areas, names, crops, rents or tables don't fit together, or that lists a harvest twice or also as standing, as NOTES.md lists. It refuses no other, except as too large.
 

@@ -101,7 +101,7 @@ pub fn Plot.is_standing(self, harvest: (Crop, HalfYear)) -> Bool {
     and harvest.1 == last_half_year + sown.half_years_to_go
 }
 
-// A field with no area is refused, as is a tenancy that surrenders nothing. See tenancy.tests. So
+// A field with no area is refused, as is a tenancy that surrenders nothing. See checks.tests. So
 // is a harvest that's listed twice, or also as standing, which model.tests tries.
 pub fn sound_plots(drawn: [Plot]) -> List<Plot> {
   drawn.filter(plot => plot.kept > 0 or plot.lost > 0).map(plot => Plot {
