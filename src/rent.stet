@@ -179,6 +179,9 @@ fn by_field(lease: Tenancy) -> List<YearlyRent> fails TooLarge {
     prove (field.surrendered > 0 or falls[i] == 0)
       and (field.surrendered < field.hectares or rests[i] == 0)
 
+    // No part is more than the whole, so the field's two parts fit in an amount.
+    prove falls[i] <= fall and rests[i] <= shared - fall
+
     rents.push(rent_of(field, falls[i], rests[i]))
   }
 
